@@ -1,0 +1,74 @@
+// The seven pedals, and the note that each one gives to its letter.
+
+pub type Foot = left | right
+
+// `semitones` is how far the letter's natural note is above C.
+pub table Letter | label: Str | semitones: Int | foot: Foot {
+  c              | "C"        | 0              | :left
+  d              | "D"        | 2              | :left
+  e              | "E"        | 4              | :right
+  f              | "F"        | 5              | :right
+  g              | "G"        | 7              | :right
+  a              | "A"        | 9              | :right
+  b              | "B"        | 11             | :left
+}
+
+// A pedal's notches, from the top down. Pressing a pedal shortens its strings.
+pub table Notch | sign: Str | shift: Int {
+  flat          | "♭"       | -1
+  natural       | "♮"       | 0
+  sharp         | "♯"       | 1
+}
+
+// This is how the pedals stand, from the player's left to their right.
+pub const pedal_order: List<Letter> = [:d, :c, :b, :e, :f, :g, :a]
+
+// Each letter has one pedal, with three on the left and four on the right.
+claim every letter: Letter { pedal_order.count(other => other == letter) == 1 }
+claim every place in 0..7 { (pedal_order[place].foot == :left) == (place < 3) }
+
+// A pitch without its octave, in semitones above C.
+pub type PitchClass = Int where 0 <= it < 12
+
+// A note as it's spelled. E♯ and F are different notes with the same pitch class.
+pub data Note { letter: Letter, notch: Notch }
+
+pub fn Note.pitch_class(self) -> PitchClass { (@letter.semitones + @notch.shift).floor_mod(12) }
+
+pub fn Note.label(self) -> Text {
+  if @notch == :natural { @letter.label } else { @signed_label() }
+}
+
+// A pedal change is always written with its sign, even if that's a natural.
+pub fn Note.signed_label(self) -> Text { "{@letter.label}{@notch.sign}" }
+
+// Where all seven pedals are, in the order of the letters from C.
+pub data Setting { notches: [Notch; 7] = [Notch.natural; 7] }
+
+pub fn Setting.notch(self, letter: Letter) -> Notch { @notches[Int(letter)] }
+
+pub fn Setting.note(self, letter: Letter) -> Note { Note { letter, notch: @notch(letter) } }
+
+// Returns the setting after one pedal has been moved to give this note.
+pub fn Setting.moved_to(self, note: Note) -> Setting {
+  claim every letter: Letter {
+    result.notch(letter) == if letter == note.letter { note.notch } else { @notch(letter) }
+  }
+
+  var notches = @notches
+  notches[Int(note.letter)] = note.notch
+  Setting { notches }
+}
+
+// A move takes one pedal to another notch. From flat to sharp is one push, and so one move.
+pub fn Setting.moves_to(self, other: Setting) -> Int {
+  Letter.all.count(letter => @notch(letter) != other.notch(letter))
+}
+
+// How many notches the pedals pass in all.
+pub fn Setting.travel_to(self, other: Setting) -> Int {
+  Letter.all.sum(letter => (@notch(letter).shift - other.notch(letter).shift).abs())
+}
+
+// The notes in the pedals' order, as a harp part lists them.
+pub fn Setting.label(self) -> Text { pedal_order.map(letter => @note(letter).label()).join(" ") }

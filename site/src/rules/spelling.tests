@@ -1,0 +1,15 @@
+// Lets tests write a setting as a harpist would.
+import ./pedals { Letter, Notch, Note, Setting }
+
+// Reads notes such as "B♭ F♯". The pedals that aren't named are natural.
+pub fn setting(notes: Str) -> Setting {
+  var found = Setting {}
+  for letter in Letter.all {
+    for notch in Notch.all {
+      note = Note { letter, notch }
+      if notes.contains(note.signed_label()) { found = found.moved_to(note) }
+    }
+  }
+
+  found
+}
