@@ -72,3 +72,41 @@ pub fn Setting.travel_to(self, other: Setting) -> Int {
 
 // The notes in the pedals' order, as a harp part lists them.
 pub fn Setting.label(self) -> Text { pedal_order.map(letter => @note(letter).label()).join(" ") }
+
+// There are only 2,187 settings, so a search can try them all.
+pub fn all_settings() -> List<Setting> {
+  claim every setting: Setting { result.has(setting) }
+
+  settings_of_first(7)
+}
+
+// Every way to set the first `count` letters, with the others natural.
+fn settings_of_first(count: Int) -> List<Setting> {
+  require 0 <= count <= 7
+  claim every setting: Setting {
+    if setting.is_natural_from(count) { result.has(setting) }
+  }
+
+  if count == 0 { return [Setting {}] }
+  letter = Letter.all[count - 1]
+  earlier = settings_of_first(count - 1)
+  found = earlier
+    + earlier.map(setting => setting.moved_to(Note { letter, notch: :flat }))
+    + earlier.map(setting => setting.moved_to(Note { letter, notch: :sharp }))
+
+  prove every setting: Setting {
+    if setting.is_natural_from(count) { found.has(setting) }
+  } by {
+    if setting.is_natural_from(count) {
+      spec plain = setting.moved_to(Note { letter, notch: :natural })
+      prove earlier.has(plain)
+      prove plain.moved_to(setting.note(letter)) == setting
+    }
+  }
+
+  found
+}
+
+spec fn Setting.is_natural_from(self, first: Int) -> Bool {
+  every place in 0..7 { place < first or @notches[place] == :natural }
+}
