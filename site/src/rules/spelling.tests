@@ -1,4 +1,5 @@
 // Lets tests write a setting as a harpist would.
+import ./chords { Chord }
 import ./pedals { Letter, Notch, Note, Setting }
 
 // Reads notes such as "B♭ F♯". The pedals that aren't named are natural.
@@ -13,3 +14,5 @@ pub fn setting(notes: Str) -> Setting {
 
   found
 }
+
+pub fn chord(name: Str) -> Chord { chords.matching(name)[0] }

@@ -1,0 +1,114 @@
+// The chords and scales that can be asked for, with their names and their notes.
+import ./pedals { Letter, Notch, Note, PitchClass, Setting }
+
+// `formula` has the degrees of the major scale that a kind takes, as a theory book writes them.
+// `aliases` are other ways to type its suffix.
+pub table Kind    | suffix: Str       | formula: Str      | aliases: Str {
+  major           | ""                | "1 3 5"           | "maj major"
+  minor           | "m"               | "1 b3 5"          | "min minor -"
+  diminished      | "dim"             | "1 b3 b5"         | "o diminished"
+  augmented       | "aug"             | "1 3 #5"          | "+ augmented"
+  suspended_2     | "sus2"            | "1 2 5"           | ""
+  suspended_4     | "sus4"            | "1 4 5"           | "sus"
+  sixth           | "6"               | "1 3 5 6"         | "maj6"
+  minor_6         | "m6"              | "1 b3 5 6"        | "min6 -6"
+  dominant_7      | "7"               | "1 3 5 b7"        | "dom7"
+  major_7         | "maj7"            | "1 3 5 7"         | "major7"
+  minor_7         | "m7"              | "1 b3 5 b7"       | "min7 minor7 -7"
+  half_diminished | "m7♭5"            | "1 b3 b5 b7"      | "ø ø7 min7b5"
+  diminished_7    | "dim7"            | "1 b3 b5 bb7"     | "o7 diminished7"
+  minor_major_7   | "mMaj7"           | "1 b3 5 7"        | "mm7 minmaj7"
+  suspended_7     | "7sus4"           | "1 4 5 b7"        | "7sus"
+  augmented_7     | "7♯5"             | "1 3 #5 b7"       | "aug7 +7"
+  added_9         | "add9"            | "1 3 5 9"         | "add2"
+  six_nine        | "6/9"             | "1 3 5 6 9"       | "69 pentatonic"
+  dominant_9      | "9"               | "1 3 5 b7 9"      | "dom9"
+  major_9         | "maj9"            | "1 3 5 7 9"       | "major9"
+  minor_9         | "m9"              | "1 b3 5 b7 9"     | "min9 minor9 -9"
+  flat_9          | "7♭9"             | "1 3 5 b7 b9"     | ""
+  minor_11        | "m11"             | "1 b3 5 b7 9 11"  | "min11 -11"
+  dominant_13     | "13"              | "1 3 5 b7 9 13"   | "dom13"
+  major_scale     | " major scale"    | "1 2 3 4 5 6 7"   | "ionian"
+  harmonic_minor  | " harmonic minor" | "1 2 b3 4 5 b6 7" | ""
+  melodic_minor   | " melodic minor"  | "1 2 b3 4 5 6 7"  | ""
+  whole_tone      | " whole tone"     | "1 2 3 #4 #5 b7"  | "whole-tone"
+}
+
+pub data Chord { root: Note, kind: Kind }
+
+// One root for each pitch class, in its commonest spelling.
+pub const roots: List<Note> = "C Db D Eb E F F# G Ab A Bb B".split(' ')
+  .list()
+  .map(name => { (read_root(name) else panic("a root is misspelled")).0 })
+
+pub fn Chord.label(self) -> Text { "{@root.label()}{@kind.suffix}" }
+
+// A note of a chord. Unlike a string's, its label may have a double flat or sharp.
+pub data Tone { pitch_class: PitchClass, label: Text }
+
+pub fn Chord.tones(self) -> List<Tone> {
+  @kind.formula.split(' ').list().map(degree => tone_above(@root, degree))
+}
+
+pub fn Chord.pitch_classes(self) -> List<PitchClass> { @tones().map(tone => tone.pitch_class) }
+
+fn tone_above(root: Note, degree: Str) -> Tone {
+  number = degree.replace("b", "").replace("#", "").to_int() else panic("a formula is misspelled")
+  altered_by = degree.bytes.count(c => c == '#') - degree.bytes.count(c => c == 'b')
+  interval = Letter.all[(number - 1) % 7].semitones + altered_by
+  pitch_class = (root.pitch_class() + interval).floor_mod(12)
+
+  letter = Letter.all[(Int(root.letter) + number - 1) % 7]
+  shift = (pitch_class - letter.semitones + 6).floor_mod(12) - 6
+  signs = if shift < 0 { "♭".repeat(-shift) } else { "♯".repeat(shift) }
+  Tone { pitch_class, label: "{letter.label}{signs}" }
+}
+
+// The chords that have exactly the notes that this setting sounds.
+pub fn sounded_by(setting: Setting) -> List<Chord> {
+  sounded = Letter.all.map(letter => setting.note(letter).pitch_class())
+  Kind.all.flat_map(kind => roots.map(root => Chord { root, kind })).filter(chord => {
+    wanted = chord.pitch_classes()
+    wanted.all(tone => sounded.has(tone)) and sounded.all(tone => wanted.has(tone))
+  })
+}
+
+// The chords whose names begin with what was typed. One that matches in full comes first.
+pub fn matching(typed: Str) -> List<Chord> {
+  (root, rest) = read_root(typed.trim()) else return []
+
+  // Capitals don't matter, except that CM7 is major and Cm7 is minor.
+  is_major = rest is "M" | "M6" | "M7" | "M9"
+  suffix = if is_major { rest.replace("M", "maj") } else { rest.lower_ascii() }
+
+  Kind.all
+    .filter(kind => spellings(kind).any(spelling => spelling.starts_with(suffix)))
+    .sorted_by(kind => not spellings(kind).has(suffix))
+    .map(kind => Chord { root, kind })
+}
+
+fn spellings(kind: Kind) -> List<Text> {
+  var found: List<Text> = [in_plain_signs(kind.suffix).lower_ascii()]
+  for alias in kind.aliases.words() { found.push(alias) }
+  found
+}
+
+fn in_plain_signs(name: Str) -> Text {
+  var plain: Text = name
+  for (sign, typed) in [
+    ("♭", "b"), ("♯", "#"), ("°", "o"), ("♮", ""), (" ", ""), ("(", ""), (")", ""),
+  ] {
+    plain = plain.replace(sign, typed)
+  }
+
+  plain
+}
+
+// Splits a name such as "F#m7" into its root and the rest.
+fn read_root(name: Str) -> (Note, Text)? {
+  letter = try Letter.from_name(name.first_bytes(1).lower_ascii())
+  rest = in_plain_signs(name[1..])
+  if rest.strip_prefix("b") is some(suffix) { return (Note { letter, notch: :flat }, suffix) }
+  if rest.strip_prefix("#") is some(suffix) { return (Note { letter, notch: :sharp }, suffix) }
+  (Note { letter, notch: :natural }, rest)
+}

@@ -1,0 +1,53 @@
+import ./spelling { chord, setting }
+
+fn spelled(wanted: Chord) -> Text { wanted.tones().map(tone => tone.label).join(" ") }
+
+test "every kind has the notes that a theory book gives it" {
+  expect Kind.all.map(kind => spelled(Chord { root: roots[0], kind })) == [
+    "C E G", "C E♭ G", "C E♭ G♭", "C E G♯", "C D G", "C F G", "C E G A", "C E♭ G A",
+    "C E G B♭", "C E G B", "C E♭ G B♭", "C E♭ G♭ B♭", "C E♭ G♭ B♭♭", "C E♭ G B", "C F G B♭",
+    "C E G♯ B♭", "C E G D", "C E G A D", "C E G B♭ D", "C E G B D", "C E♭ G B♭ D", "C E G B♭ D♭",
+    "C E♭ G B♭ D F", "C E G B♭ D A", "C D E F G A B", "C D E♭ F G A♭ B", "C D E♭ F G A B",
+    "C D E F♯ G♯ B♭",
+  ]
+}
+
+test "a chord is spelled from its own root" {
+  expect spelled(chord("F#9")) == "F♯ A♯ C♯ E G♯"
+  expect spelled(chord("Gb7")) == "G♭ B♭ D♭ F♭"
+  expect spelled(chord("B#aug")) == "B♯ D♯♯ F♯♯♯"
+  expect chord("Cb7").pitch_classes() == [11, 3, 6, 9]
+}
+
+expect roots.map(root => root.pitch_class()) == [0, 1, 2, 3, 4, 5, 6, 7, 8, 9, 10, 11]
+
+test "every chord can be asked for by the name that it's shown with" {
+  root = Note { letter: each(Letter.all), notch: each(Notch.all) }
+  for kind in Kind.all {
+    wanted = Chord { root, kind }
+    expect chord(wanted.label()) == wanted
+  }
+}
+
+test "names can be typed in the usual ways" {
+  typed = ["bb", "b", "bbm7b5", "CM7", "Cm7", "CMAJ7", " f# °7 ", "Eø", "G7(b9)", "c major", "Dsus"]
+  expect typed.map(name => chord(name).label()).join(" ")
+    == "B♭ B B♭m7♭5 Cmaj7 Cm7 Cmaj7 F♯dim7 Em7♭5 G7♭9 C Dsus4"
+}
+
+test "half a name offers its endings" {
+  expect matching("Ebdi").map(found => found.label()) == ["E♭dim", "E♭dim7"]
+}
+
+test "what isn't a chord matches nothing" {
+  expect matching(each("", " ", "H7", "7", "Cxyz", "é", "♭", "C/E")) == []
+}
+
+test "any text can be typed" (typed: Text) { _ = matching(typed) }
+
+test "a setting is named by what it sounds" {
+  expect sounded_by(Setting {}) == [chord("C major scale")]
+  expect sounded_by(setting("C♯ D♭ F♯ G♭ A♯ B♭")) == [chord("F#7")]
+  expect sounded_by(setting("C♯ D♭ E♯ G♯ A♭ B♭")) == [chord("Db6"), chord("Bbm7")]
+  expect sounded_by(setting("D♭ G♯")) == []
+}
