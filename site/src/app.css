@@ -1,0 +1,44 @@
+main {
+  display: grid;
+  grid-template-columns: minmax(0, 1fr) minmax(27rem, 35rem);
+  align-items: start;
+  gap: 1.25rem;
+  max-width: 104rem;
+  margin: 0 auto;
+  padding: 0 1.25rem 0 0.5rem;
+  background: none;
+}
+
+/* The harp stays within reach while the desk scrolls. */
+.stage {
+  position: sticky;
+  top: 0;
+  display: flex;
+  flex-direction: column;
+  align-items: center;
+  justify-content: center;
+  gap: 0.75rem;
+  height: 100dvh;
+}
+
+.instrument {
+  position: relative;
+  container-type: inline-size;
+  width: min(100%, 100dvh - 5.5rem);
+}
+
+hgroup { position: absolute; top: 0; right: 3%; display: block; text-align: right; }
+h1 { margin: 0; font-size: 5.4cqw; font-weight: 400; font-style: italic; line-height: 1.1; color: var(--gold); }
+hgroup p { width: 40cqw; margin: 0.6cqw 0 0 auto; font-size: 2.1cqw; line-height: 1.35; }
+
+.desk { display: grid; grid-template-columns: minmax(0, 1fr); align-content: center; gap: 0.625rem; min-height: 100dvh; padding: 0.75rem 0; }
+
+@media (max-width: 56rem) {
+  main { grid-template-columns: minmax(0, 1fr); gap: 0; padding: 0.75rem 0.625rem; }
+  .stage { position: static; height: auto; }
+  .instrument { width: min(100%, 90dvh); }
+  hgroup { position: static; margin-bottom: 0.5rem; text-align: center; }
+  h1 { font-size: 1.9rem; }
+  hgroup p { width: auto; font-size: 0.875rem; }
+  .desk { min-height: 0; }
+}
