@@ -18,3 +18,6 @@ body {
 }
 
 svg { display: block; }
+
+/* Each pitch class has its own color, wherever it's shown. */
+.tinted { --tint: oklch(0.8 0.14 calc(25 + var(--pitch-class) * 30)); }

@@ -1,5 +1,7 @@
+import widgets/tooltips
 import ./sound/speaker { Speaker, WebAudio }
 import ./views/harp { Harp }
+import ./views/toolbar { Toolbar }
 
 with Speaker = WebAudio {}
 
@@ -13,9 +15,9 @@ view Page() {
         </hgroup>
         <Harp/>
       </div>
+      <Toolbar/>
     </div>
-    <div class="desk">
-      <button on.click={Speaker.pluck(21, 60, 0.8, 0.0)}>"Pluck middle C"</button>
-    </div>
+    <div class="desk"></div>
+    <tooltips.Tooltips/>
   </main>
 }

@@ -1,13 +1,9 @@
-import test_tabs { css, open_tab, role }
+import test_tabs { open_tab }
+import ./playing { ringing, sweep_middle_octave }
 
-test "a string can be plucked twice through the browser's own audio" with test_tabs {
+test "the harp plays through the browser's own audio" with test_tabs {
   tab = open_tab("/")
-  tab.click("Pluck middle C")
-  tab.click("Pluck middle C")
-  expect tab.count(role(:alert)) == 0
-}
-
-test "the harp has 47 strings, from C up to G" with test_tabs {
-  tab = open_tab("/")
-  expect tab.texts(css(".string")).join("") == "CDEFGAB".repeat(6) + "CDEFG"
+  sweep_middle_octave(tab)
+  sweep_middle_octave(tab)
+  expect ringing(tab) == "C D E F G A B"
 }

@@ -6,6 +6,8 @@ pub const string_count = 47
 // Strings are counted from the lowest, C1, to the highest, G7.
 pub type StringNumber = Int where 0 <= it < string_count
 
+pub const all: List<StringNumber> = List.filled_by(string_count, string => string)
+
 pub fn letter_of(string: StringNumber) -> Letter { Letter.all[string % 7] }
 
 pub fn octave_of(string: StringNumber) -> Int { string / 7 + 1 }

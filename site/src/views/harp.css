@@ -6,7 +6,8 @@
 }
 
 /* The strings have a layer of their own, so that the frame isn't painted again as they move. */
-#strings { position: absolute; inset: 0; width: 100%; will-change: transform; }
+#strings { position: absolute; inset: 0; width: 100%; will-change: transform; touch-action: none; cursor: pointer; }
+#strings.damping { cursor: grab; }
 
 /* A harpist finds their way by the red C strings and the dark F strings. */
 .gut { stroke: #e9dfc8; }
@@ -20,3 +21,19 @@
 .disc path { stroke-width: 2; stroke-linecap: round; }
 .disc.gripping { rotate: 60deg; fill: #47200f; }
 .disc.gripping path { stroke: #ffeab0; }
+
+.blur { fill: var(--tint); opacity: 0.5; }
+.swing { fill: none; stroke: var(--tint); animation: swing 67ms ease-in-out infinite alternate; }
+.string:nth-child(3n) .swing { animation-duration: 53ms; }
+.string:nth-child(3n + 1) .swing { animation-duration: 79ms; }
+
+@keyframes swing {
+  to { scale: -1 1; }
+}
+
+.palm { fill: #f5d3b8; opacity: 0.55; }
+.palm path { stroke: #f5d3b8; stroke-width: 21; stroke-linecap: round; }
+
+@media (prefers-reduced-motion: reduce) {
+  .swing { animation: none; scale: 0.3 1; }
+}

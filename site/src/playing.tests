@@ -1,0 +1,31 @@
+// What the page tests share: a speaker that only listens, and ways to play the harp.
+import test_tabs { BrowserTab, css }
+import ./rules/strings { StringNumber }
+import ./sound/speaker { Speaker }
+
+pub data Silent {}
+
+pub Silent is Speaker {
+  fn pluck(self, _string: StringNumber, _pitch: Int, _strength: F64, _delay: F64) {}
+  fn retune(self, _string: StringNumber, _pitch: Int) {}
+  fn damp(self, _string: StringNumber) {}
+}
+
+// The pitches of all the notes so far.
+pub fn heard() -> List<Int> { Speaker.pluck.calls.map(call => call.args.pitch) }
+
+pub fn harp() -> Text { css("#strings") }
+
+// Every string passes this height. Middle C is at 388 across, and its neighbors are 12 apart.
+pub fn point(tab: BrowserTab, x: F64) { tab.point_at(harp(), x, 250.0) }
+
+pub fn sweep(tab: BrowserTab, from: F64, to: F64) {
+  point(tab, from)
+  tab.pointer_down()
+  point(tab, to)
+  tab.pointer_up()
+}
+
+pub fn sweep_middle_octave(tab: BrowserTab) { sweep(tab, 385.0, 464.0) }
+
+pub fn ringing(tab: BrowserTab) -> Text { tab.texts(css(".string.ringing")).join(" ") }

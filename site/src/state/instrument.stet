@@ -1,0 +1,41 @@
+// The harp as it is now: where its pedals are, and which strings are ringing.
+import ../rules/pedals { Setting }
+import ../rules/strings { StringNumber, string_count }
+import ../sound/speaker { Speaker }
+import ../sound/synthesis
+
+// Below this level, a string is drawn at rest.
+const faintest_level = 0.015
+
+pub var setting = Setting {}
+
+// How widely each string is swinging, from 0 to 1.
+pub var levels = List.filled(string_count, 0.0)
+
+pub fn pluck(string: StringNumber, strength: F64, delay: F64 = 0.0) {
+  Speaker.pluck(string, strings.pitch(string, @setting), strength, delay)
+  @levels[string] = strength
+}
+
+pub fn damp(string: StringNumber) {
+  Speaker.damp(string)
+  @levels[string] = 0.0
+}
+
+task fade {
+  run while @levels.any(level => level > 0.0)
+
+  var last_frame = await Window.next_frame()
+  loop {
+    now = await Window.next_frame()
+    @levels = strings.all.map(string => faded(string, (now - last_frame) / 1000.0))
+    last_frame = now
+  }
+}
+
+// The highest strings die too quickly for the eye to follow, so their glow outlasts their sound.
+fn faded(string: StringNumber, seconds: F64) -> F64 {
+  fading_time = max(0.6, synthesis.fading_time(strings.pitch(string, @setting)))
+  level = @levels[string] * (-seconds / fading_time).exp()
+  if level < faintest_level { 0.0 } else { level }
+}
