@@ -11,6 +11,15 @@
   --raised: #1e2a42;
   --line: #33415e;
   --felt: #ff8f80;
+
+  /* The page is always dark, and these turn the look's grays to the blue of the hall. */
+  --background: light-dark(#fff, #0b1220);
+  --card: light-dark(#fff, #131c2e);
+  --popover: light-dark(#fff, #182339);
+  --secondary: light-dark(#f3f4f6, #1e2a42);
+  --muted: light-dark(#f3f4f6, #1e2a42);
+  --accent: light-dark(#f3f4f6, #293856);
+  --muted-foreground: light-dark(#555, #a9b4c9);
 }
 
 body {
@@ -21,3 +30,15 @@ svg { display: block; }
 
 /* Each pitch class has its own color, wherever it's shown. */
 .tinted { --tint: oklch(0.8 0.14 calc(25 + var(--pitch-class) * 30)); }
+
+.panel {
+  display: grid;
+  grid-template-columns: minmax(0, 1fr);
+  gap: 0.5rem;
+  padding: 0.625rem 0.875rem 0.75rem;
+  border: 1px solid #ffffff14;
+  border-radius: 0.75rem;
+  background: var(--panel);
+}
+
+.panel h2 { margin: 0; font-size: 1.15rem; font-weight: 400; color: var(--gold); }

@@ -1,12 +1,14 @@
 import widgets/tooltips
 import ./sound/speaker { Speaker, WebAudio }
+import ./state/keys
 import ./views/harp { Harp }
+import ./views/pedalboard { Pedalboard }
 import ./views/toolbar { Toolbar }
 
 with Speaker = WebAudio {}
 
 view Page() {
-  <main class="dark">
+  <main class="dark" on.keydown={keys.press(event)}>
     <div class="stage">
       <div class="instrument">
         <hgroup>
@@ -17,7 +19,11 @@ view Page() {
       </div>
       <Toolbar/>
     </div>
-    <div class="desk"></div>
+    <div class="desk">
+      <section class="panel" aria-label="Pedals">
+        <Pedalboard/>
+      </section>
+    </div>
     <tooltips.Tooltips/>
   </main>
 }

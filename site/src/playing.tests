@@ -29,3 +29,5 @@ pub fn sweep(tab: BrowserTab, from: F64, to: F64) {
 pub fn sweep_middle_octave(tab: BrowserTab) { sweep(tab, 385.0, 464.0) }
 
 pub fn ringing(tab: BrowserTab) -> Text { tab.texts(css(".string.ringing")).join(" ") }
+
+pub fn pedals_shown(tab: BrowserTab) -> Text { tab.texts(css(".tread")).join(" ") }

@@ -1,6 +1,9 @@
 // The seven pedals, and the note that each one gives to its letter.
 
-pub type Foot = left | right
+pub table Foot | label: Str {
+  left         | "Left foot"
+  right        | "Right foot"
+}
 
 // `semitones` is how far the letter's natural note is above C.
 pub table Letter | label: Str | semitones: Int | foot: Foot {

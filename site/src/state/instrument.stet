@@ -22,6 +22,16 @@ pub fn damp(string: StringNumber) {
   @levels[string] = 0.0
 }
 
+// A string that's still ringing bends to its new pitch, as it does on a real harp.
+pub fn set_pedals(to: Setting) {
+  for string in strings.all {
+    pitch = strings.pitch(string, to)
+    if pitch != strings.pitch(string, @setting) { Speaker.retune(string, pitch) }
+  }
+
+  @setting = to
+}
+
 task fade {
   run while @levels.any(level => level > 0.0)
 

@@ -1,6 +1,7 @@
 // The buttons under the harp.
 import icons { Icon }
 import ../state/hands
+import ../state/player
 
 pub view Toolbar() {
   <div class="toolbar">
@@ -16,5 +17,18 @@ pub view Toolbar() {
         <Icon name={icons.hand}/>"Palm"
       </button>
     </div>
+    <button
+      data-tip="Play a falling glissando"
+      data-tip-keys=","
+      on.click={player.glissando(:down)}
+    >
+      <Icon name={icons.trending_down}/>"Sweep down"
+    </button>
+    <button data-tip="Play a rising glissando" data-tip-keys="." on.click={player.glissando(:up)}>
+      <Icon name={icons.trending_up}/>"Sweep up"
+    </button>
+    <button data-tip="Silence every string" data-tip-keys="Esc" on.click={player.damp_all()}>
+      <Icon name={icons.volume_x}/>"Damp all"
+    </button>
   </div>
 }
