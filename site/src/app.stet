@@ -1,8 +1,9 @@
 import widgets/tooltips
 import ./sound/speaker { Speaker, WebAudio }
 import ./state/keys
+import ./views/chooser { Chooser }
 import ./views/harp { Harp }
-import ./views/pedalboard { Pedalboard }
+import ./views/pedal_panel { PedalPanel }
 import ./views/toolbar { Toolbar }
 
 with Speaker = WebAudio {}
@@ -20,9 +21,8 @@ view Page() {
       <Toolbar/>
     </div>
     <div class="desk">
-      <section class="panel" aria-label="Pedals">
-        <Pedalboard/>
-      </section>
+      <Chooser/>
+      <PedalPanel/>
     </div>
     <tooltips.Tooltips/>
   </main>

@@ -1,5 +1,5 @@
 // What the page tests share: a speaker that only listens, and ways to play the harp.
-import test_tabs { BrowserTab, css }
+import test_tabs { BrowserTab, css, open_tab, wait }
 import ./rules/strings { StringNumber }
 import ./sound/speaker { Speaker }
 
@@ -31,3 +31,22 @@ pub fn sweep_middle_octave(tab: BrowserTab) { sweep(tab, 385.0, 464.0) }
 pub fn ringing(tab: BrowserTab) -> Text { tab.texts(css(".string.ringing")).join(" ") }
 
 pub fn pedals_shown(tab: BrowserTab) -> Text { tab.texts(css(".tread")).join(" ") }
+
+pub fn verdict(tab: BrowserTab) -> Text { tab.texts(css("#verdict"))[0] }
+
+pub fn tuning_name(tab: BrowserTab) -> Text { tab.texts(css("#tuning-name"))[0] }
+
+pub fn marked(tab: BrowserTab) -> Text { tab.texts(css(".string:has(.mark)")).join("") }
+
+// The strings are drawn only twice a second, which makes a long wait quicker.
+pub fn open_harp() -> BrowserTab {
+  tab = open_tab("/")
+  tab.set_frame_rate(2)
+  tab
+}
+
+pub fn ask(tab: BrowserTab, name: Str, then_wait: Duration = 4s) {
+  tab.type("Chord name", name)
+  tab.press("enter")
+  wait(then_wait)
+}

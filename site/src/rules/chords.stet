@@ -4,7 +4,7 @@ import ./pedals { Letter, Notch, Note, PitchClass, Setting }
 // `formula` has the degrees of the major scale that a kind takes, as a theory book writes them.
 // `aliases` are other ways to type its suffix.
 pub table Kind    | suffix: Str       | formula: Str      | aliases: Str {
-  major           | ""                | "1 3 5"           | "maj major"
+  major           | " major"          | "1 3 5"           | "maj"
   minor           | "m"               | "1 b3 5"          | "min minor -"
   diminished      | "dim"             | "1 b3 b5"         | "o diminished"
   augmented       | "aug"             | "1 3 #5"          | "+ augmented"
@@ -34,6 +34,10 @@ pub table Kind    | suffix: Str       | formula: Str      | aliases: Str {
   whole_tone      | " whole tone"     | "1 2 3 #4 #5 b7"  | "whole-tone"
 }
 
+pub fn Kind.is_scale(self) -> Bool {
+  self is :major_scale | :harmonic_minor | :melodic_minor | :whole_tone
+}
+
 pub data Chord { root: Note, kind: Kind }
 
 // One root for each pitch class, in its commonest spelling.
@@ -51,6 +55,8 @@ pub fn Chord.tones(self) -> List<Tone> {
 }
 
 pub fn Chord.pitch_classes(self) -> List<PitchClass> { @tones().map(tone => tone.pitch_class) }
+
+pub fn Chord.spelling(self) -> Text { @tones().map(tone => tone.label).join(" ") }
 
 fn tone_above(root: Note, degree: Str) -> Tone {
   number = degree.replace("b", "").replace("#", "").to_int() else panic("a formula is misspelled")
@@ -79,7 +85,7 @@ pub fn matching(typed: Str) -> List<Chord> {
 
   // Capitals don't matter, except that CM7 is major and Cm7 is minor.
   is_major = rest is "M" | "M6" | "M7" | "M9"
-  suffix = if is_major { rest.replace("M", "maj") } else { rest.lower_ascii() }
+  suffix = if is_major { "maj" + rest.replace("M", "") } else { rest.lower_ascii() }
 
   Kind.all
     .filter(kind => spellings(kind).any(spelling => spelling.starts_with(suffix)))

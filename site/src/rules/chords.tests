@@ -1,9 +1,7 @@
 import ./spelling { chord, setting }
 
-fn spelled(wanted: Chord) -> Text { wanted.tones().map(tone => tone.label).join(" ") }
-
 test "every kind has the notes that a theory book gives it" {
-  expect Kind.all.map(kind => spelled(Chord { root: roots[0], kind })) == [
+  expect Kind.all.map(kind => Chord { root: roots[0], kind }.spelling()) == [
     "C E G", "C E♭ G", "C E♭ G♭", "C E G♯", "C D G", "C F G", "C E G A", "C E♭ G A",
     "C E G B♭", "C E G B", "C E♭ G B♭", "C E♭ G♭ B♭", "C E♭ G♭ B♭♭", "C E♭ G B", "C F G B♭",
     "C E G♯ B♭", "C E G D", "C E G A D", "C E G B♭ D", "C E G B D", "C E♭ G B♭ D", "C E G B♭ D♭",
@@ -13,9 +11,9 @@ test "every kind has the notes that a theory book gives it" {
 }
 
 test "a chord is spelled from its own root" {
-  expect spelled(chord("F#9")) == "F♯ A♯ C♯ E G♯"
-  expect spelled(chord("Gb7")) == "G♭ B♭ D♭ F♭"
-  expect spelled(chord("B#aug")) == "B♯ D♯♯ F♯♯♯"
+  expect chord("F#9").spelling() == "F♯ A♯ C♯ E G♯"
+  expect chord("Gb7").spelling() == "G♭ B♭ D♭ F♭"
+  expect chord("B#aug").spelling() == "B♯ D♯♯ F♯♯♯"
   expect chord("Cb7").pitch_classes() == [11, 3, 6, 9]
 }
 
@@ -32,7 +30,7 @@ test "every chord can be asked for by the name that it's shown with" {
 test "names can be typed in the usual ways" {
   typed = ["bb", "b", "bbm7b5", "CM7", "Cm7", "CMAJ7", " f# °7 ", "Eø", "G7(b9)", "c major", "Dsus"]
   expect typed.map(name => chord(name).label()).join(" ")
-    == "B♭ B B♭m7♭5 Cmaj7 Cm7 Cmaj7 F♯dim7 Em7♭5 G7♭9 C Dsus4"
+    == "B♭ major B major B♭m7♭5 Cmaj7 Cm7 Cmaj7 F♯dim7 Em7♭5 G7♭9 C major Dsus4"
 }
 
 test "half a name offers its endings" {

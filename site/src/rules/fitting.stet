@@ -1,11 +1,23 @@
 // Finds the pedal settings for a chord, which is given here as just its pitch classes.
 import ./pedals { Letter, Notch, Note, PitchClass, Setting }
+import ./strings { StringNumber }
 
 fn belongs(note: Note, chord: [PitchClass]) -> Bool { chord.has(note.pitch_class()) }
 
 // A setting fits a chord if every string belongs to it.
 pub spec fn fits(setting: Setting, chord: [PitchClass]) -> Bool {
   every letter: Letter { belongs(setting.note(letter), chord) }
+}
+
+fn can_belong(letter: Letter, chord: [PitchClass]) -> Bool {
+  Notch.all.any(notch => belongs(Note { letter, notch }, chord))
+}
+
+// Says whether any setting fits, without searching for it.
+pub fn can_fit(chord: [PitchClass]) -> Bool {
+  claim every from: Setting { result == fits(choose(chord, from), chord) }
+
+  Letter.all.all(letter => can_belong(letter, chord))
 }
 
 // The letters whose strings would sound a note from outside the chord.
@@ -25,8 +37,11 @@ pub fn left_out(setting: Setting, chord: [PitchClass]) -> List<PitchClass> {
 // A pedal has to give a note of the chord. If none of its notches does, its strings will be
 // muffled, so it stays where it is.
 fn is_allowed(note: Note, chord: [PitchClass], from: Setting) -> Bool {
-  can_belong = Notch.all.any(notch => belongs(Note { letter: note.letter, notch }, chord))
-  if can_belong { belongs(note, chord) } else { note.notch == from.notch(note.letter) }
+  if can_belong(note.letter, chord) {
+    belongs(note, chord)
+  } else {
+    note.notch == from.notch(note.letter)
+  }
 }
 
 fn is_option(setting: Setting, chord: [PitchClass], from: Setting) -> Bool {
@@ -62,5 +77,34 @@ pub fn choose(chord: [PitchClass], from: Setting) -> Setting {
     }
   }
 
+  claim is_option(result, chord, from)
+
+  // The only recursion is seven calls deep, with one for each pedal.
+  claim never panics except ["deep recursion"]
+
+  prove is_option(some_option(chord, from), chord, from)
   options(chord, from)[0]
+}
+
+// This shows that there's always something to choose, since each pedal has an allowed notch.
+spec fn some_option(chord: [PitchClass], from: Setting) -> Setting {
+  from
+    .moved_to(some_allowed_note(:c, chord, from))
+    .moved_to(some_allowed_note(:d, chord, from))
+    .moved_to(some_allowed_note(:e, chord, from))
+    .moved_to(some_allowed_note(:f, chord, from))
+    .moved_to(some_allowed_note(:g, chord, from))
+    .moved_to(some_allowed_note(:a, chord, from))
+    .moved_to(some_allowed_note(:b, chord, from))
+}
+
+spec fn some_allowed_note(letter: Letter, chord: [PitchClass], from: Setting) -> Note {
+  notch = Notch.all.first_where(notch => belongs(Note { letter, notch }, chord))
+  Note { letter, notch: notch else from.notch(letter) }
+}
+
+// No wrong note is left to ring, in any octave, and no right one is muffled.
+pub proof fn just_the_chord_rings(chord: [PitchClass], setting: Setting, string: StringNumber) {
+  claim to_muffle(setting, chord).has(strings.letter_of(string))
+    != chord.has(strings.pitch(string, setting) % 12)
 }

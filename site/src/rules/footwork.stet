@@ -1,11 +1,11 @@
 // Shares a change of setting between the player's two feet.
-import ./pedals { Foot, Note, Setting }
+import ./pedals { Foot, Letter, Note, Setting }
 
 // What the feet do at one time. Each can move one of the pedals on its own side.
 pub data Step { left: Note?, right: Note? }
 
-pub fn Step.move_of(self, foot: Foot) -> Note? {
-  if foot == :left { @left } else { @right }
+pub fn Step.works(self, letter: Letter) -> Bool {
+  @left?.letter == letter or @right?.letter == letter
 }
 
 pub fn Step.taken_from(self, setting: Setting) -> Setting {

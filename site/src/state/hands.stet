@@ -17,6 +17,7 @@ var down = Map<Int, Hand>()
 // A touch screen has no Shift key or right button, so there's also a switch.
 pub var uses_palm = false
 
+pub live is_sweeping = @down.any((_, hand) => not hand.is_palm)
 pub live palms = @down.values().filter(hand => hand.is_palm).map(hand => hand.finger.at)
 
 pub fn set_uses_palm(is_on: Bool) { @uses_palm = is_on }

@@ -1,5 +1,5 @@
 // The harp as it is now: where its pedals are, and which strings are ringing.
-import ../rules/pedals { Setting }
+import ../rules/pedals { Letter, Setting }
 import ../rules/strings { StringNumber, string_count }
 import ../sound/speaker { Speaker }
 import ../sound/synthesis
@@ -12,7 +12,26 @@ pub var setting = Setting {}
 // How widely each string is swinging, from 0 to 1.
 pub var levels = List.filled(string_count, 0.0)
 
+// The letters that are marked for muffling. They're silent only while `is_muffling` is true.
+pub var marked: List<Letter> = []
+pub var is_muffling = true
+
+pub fn is_muffled(letter: Letter) -> Bool { @is_muffling and @marked.has(letter) }
+
+pub fn mark(letters: [Letter]) {
+  @marked = letters
+  set_muffling(true)
+}
+
+pub fn set_muffling(is_on: Bool) {
+  @is_muffling = is_on
+  for string in strings.all {
+    if is_muffled(strings.letter_of(string)) { damp(string) }
+  }
+}
+
 pub fn pluck(string: StringNumber, strength: F64, delay: F64 = 0.0) {
+  if is_muffled(strings.letter_of(string)) { return }
   Speaker.pluck(string, strings.pitch(string, @setting), strength, delay)
   @levels[string] = strength
 }

@@ -14,6 +14,10 @@
 .letter-c .gut { stroke: #f0584a; }
 .letter-f .gut { stroke: #5f8fe8; }
 
+.muffled .gut { stroke-opacity: 0.3; stroke-dasharray: 3 5; }
+.muffled text { opacity: 0.4; }
+.mark { stroke: var(--felt); stroke-width: 3; stroke-linecap: round; }
+
 .pin { fill: #f6dd9a; }
 .string text { font-size: 10px; font-weight: 700; letter-spacing: -0.06em; text-anchor: middle; fill: #40230c; }
 

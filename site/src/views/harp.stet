@@ -42,6 +42,7 @@ view HarpString(string: StringNumber, note: Note, level: F64) {
   <g
     class="string tinted letter-{note.letter.name}"
     class.ringing={level > 0.0}
+    class.muffled={instrument.is_muffled(note.letter)}
     style.--pitch-class={note.pitch_class()}
     transform="translate({x} 0)"
   >
@@ -53,6 +54,9 @@ view HarpString(string: StringNumber, note: Note, level: F64) {
     // As on a real harp, one disc grips the string for a natural, and both do for a sharp.
     <Disc y={top - 28.0} is_gripping={note.notch != :flat}/>
     <Disc y={top - 13.0} is_gripping={note.notch == :sharp}/>
+    if instrument.marked.has(note.letter) {
+      <path class="mark" d="M-4.5 {bottom - 26.0} l9 9 m0 -9 l-9 9"/>
+    }
     <text x="2" y={bottom + 16.0}>{note.label()}</text>
   </g>
 }

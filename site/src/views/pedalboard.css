@@ -46,8 +46,31 @@
   color: #2b1a05;
 }
 
+.marked .tread { background: #5a2f35; color: #ffc4bb; --tint: var(--felt); }
 .slot:hover .tread { filter: brightness(1.1); }
 .slot:has(:focus-visible) .tread { outline: 2px solid var(--ivory); outline-offset: 2px; }
+
+.shoe {
+  position: absolute;
+  top: calc(0.72 * var(--row));
+  left: calc(50% - 0.9rem);
+  z-index: 1;
+  width: 1.8rem;
+  fill: #7a3b1c;
+  stroke: var(--gold);
+  opacity: 0;
+  pointer-events: none;
+  translate: 0 calc(var(--notch) * var(--row) + 1rem);
+  transition: translate 0.18s ease-out, opacity 0.15s;
+}
+
+.shoe.down { opacity: 1; translate: 0 calc(var(--notch) * var(--row)); }
+.left .shoe { scale: -1 1; }
+
+.instruction { height: 1.25rem; margin: 0.375rem 0 0; text-align: center; font-size: 0.75rem; line-height: 1.25rem; white-space: nowrap; color: var(--muted-foreground); }
+.instruction b { display: inline-block; width: 1rem; border-radius: 50%; line-height: 1rem; background: var(--gold); color: #2b1a05; }
+.move { font-size: 1rem; color: var(--ivory); }
+.muffle { color: var(--felt); }
 
 input {
   position: absolute;
@@ -67,5 +90,6 @@ input::-moz-range-thumb { width: 2.5rem; height: var(--row); }
 
 @media (max-width: 30rem) {
   .pedalboard { --row: 2.375rem; }
+  .move { font-size: 0.75rem; word-spacing: -0.15em; }
   .keys kbd { visibility: hidden; }
 }

@@ -1,0 +1,1 @@
+.diagram { flex: none; width: 5.625rem; height: 2rem; }

@@ -1,0 +1,16 @@
+header { display: flex; align-items: center; gap: 0 0.75rem; min-height: 2rem; }
+#tuning-name { font-size: 1.45rem; white-space: nowrap; }
+.printed { margin-left: auto; color: var(--ivory); }
+.spelling { word-spacing: 0.2em; }
+
+/* There's always room for two lines, so that the pedals don't move under the pointer. */
+.verdict { display: flex; align-items: start; justify-content: space-between; gap: 1rem; min-height: 2lh; }
+p { margin: 0; color: var(--muted-foreground); }
+strong { font-weight: 500; color: var(--ivory); }
+.misfit { color: var(--felt); }
+label { flex: none; }
+
+@media (max-width: 32rem) {
+  .verdict { min-height: 4lh; }
+  .spelling { display: none; }
+}
