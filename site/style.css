@@ -18,7 +18,7 @@
   --popover: light-dark(#fff, #182339);
   --secondary: light-dark(#f3f4f6, #1e2a42);
   --muted: light-dark(#f3f4f6, #1e2a42);
-  --accent: light-dark(#f3f4f6, #293856);
+  --accent: light-dark(#f3f4f6, #233049);
   --muted-foreground: light-dark(#555, #a9b4c9);
 }
 

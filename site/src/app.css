@@ -27,6 +27,8 @@ main {
   width: min(100%, 100dvh - 5.5rem);
 }
 
+.corner { position: absolute; right: 3%; bottom: 2cqw; width: 38%; pointer-events: none; }
+
 hgroup { position: absolute; top: 0; right: 3%; display: block; text-align: right; }
 h1 { margin: 0; font-size: 5.4cqw; font-weight: 400; font-style: italic; line-height: 1.1; color: var(--gold); }
 hgroup p { width: 40cqw; margin: 0.6cqw 0 0 auto; font-size: 2.1cqw; line-height: 1.35; }

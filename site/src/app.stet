@@ -5,6 +5,7 @@ import ./views/chooser { Chooser }
 import ./views/harp { Harp }
 import ./views/pedal_panel { PedalPanel }
 import ./views/toolbar { Toolbar }
+import ./views/wheel { Wheel }
 
 with Speaker = WebAudio {}
 
@@ -17,6 +18,7 @@ view Page() {
           <p>"Drag across the strings. Then ask for a chord, and sweep them again."</p>
         </hgroup>
         <Harp/>
+        <div class="corner"><Wheel/></div>
       </div>
       <Toolbar/>
     </div>

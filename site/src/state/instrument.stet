@@ -16,6 +16,15 @@ pub var levels = List.filled(string_count, 0.0)
 pub var marked: List<Letter> = []
 pub var is_muffling = true
 
+pub fn loudest(letter: Letter) -> F64 {
+  var level = 0.0
+  for string in strings.all {
+    if strings.letter_of(string) == letter { level = max(level, @levels[string]) }
+  }
+
+  level
+}
+
 pub fn is_muffled(letter: Letter) -> Bool { @is_muffling and @marked.has(letter) }
 
 pub fn mark(letters: [Letter]) {

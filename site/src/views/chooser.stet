@@ -7,7 +7,7 @@ import ../rules/pedals { Note }
 import ../state/player
 
 pub view Chooser() {
-  // Far more chords fit on E♭ than on C, so it makes a better first try.
+  // More chords fit on E♭ than on C, so it makes a better first try.
   var root = Note { letter: :e, notch: :flat }
 
   <section class="panel" id="chooser" tabindex="-1" aria-label="Ask for a chord">

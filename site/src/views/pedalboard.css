@@ -53,9 +53,9 @@
 .shoe {
   position: absolute;
   top: calc(0.72 * var(--row));
-  left: calc(50% - 0.9rem);
+  left: calc(50% - 0.7rem);
   z-index: 1;
-  width: 1.8rem;
+  width: 1.4rem;
   fill: #7a3b1c;
   stroke: var(--gold);
   opacity: 0;
