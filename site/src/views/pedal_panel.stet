@@ -1,8 +1,9 @@
 // The pedals, with what they're tuned to above them and what can be done with that below.
 import icons { Icon }
+import ./options { Options }
 import ./pedalboard { Pedalboard }
 import ./verdict { Verdict }
-import ../state/player
+import ../state/player { Change }
 
 pub view PedalPanel() {
   <section class="panel" aria-label="Pedals">
@@ -16,6 +17,30 @@ pub view PedalPanel() {
       >
         <Icon name={icons.footprints}/>"Replay footwork"
       </button>
+      if player.change is some(change) { <OtherSettings change={change}/> }
     </div>
   </section>
+}
+
+view OtherSettings(change: Change) {
+  // The list keeps the change that it was opened for, even if the harp moves on behind it.
+  var listed: Change? = none
+  live count = change.to.options(change.from).size
+  live fuller = change.to.fuller(change.from)
+
+  if @count > 1 {
+    <button class="small ghost" on.click={@listed = change}>
+      <Icon name={icons.layout_grid}/>"{@count} settings"
+    </button>
+  }
+  if @fuller is some(to) {
+    <button
+      class="small"
+      data-tip="Spend more moves to sound more of the chord."
+      on.click={player.show(Change { from: change.from, to })}
+    >
+      "Fill it out"
+    </button>
+  }
+  if @listed is some(listed) { <Options change={listed} on.close={@listed = none}/> }
 }

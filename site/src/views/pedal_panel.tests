@@ -1,5 +1,5 @@
 import test_tabs { BrowserTab, css, wait }
-import ../playing { Silent, ask, open_harp, pedals_shown }
+import ../playing { Silent, ask, open_harp, pedals_shown, verdict }
 import ../sound/speaker { Speaker }
 
 with test_tabs, Speaker = Silent {}
@@ -41,4 +41,28 @@ test "the diagram has flats above the line and sharps below it" {
     n => tab.attribute(css(".printed rect:nth-of-type({n})"), "y") else ""
   )
   expect tops.join(" ") == "-14 -6 -6 -6 2 -6 -6"
+}
+
+test "the other settings are listed from the fewest moves up, and one can be taken" {
+  tab = open_harp()
+  ask(tab, "B7")
+  ask(tab, "B9")
+  tab.click("4 settings")
+  expect tab.texts(css("dialog .notes"))
+    == ["D♯ C♭ B E♭ F♯ G♭ A", "D♭ C♭ B E♭ F♯ G♭ A", "D♯ C♯ B E♭ F♯ G♭ A", "D♭ C♯ B E♭ F♯ G♭ A"]
+  expect tab.texts(css("dialog small")) == ["0 moves, lacks C♯", "1 move", "1 move", "2 moves"]
+
+  tab.click(css("dialog li:last-child button"))
+  wait(1s)
+  expect pedals_shown(tab) == "D♭ C♯ B♮ E♭ F♯ G♭ A♮" and tab.count(css("dialog")) == 0
+  expect verdict(tab) == "Every string belongs to B9. It takes 2 pedal moves."
+}
+
+test "a chord that lacks a note can be filled out" {
+  tab = open_harp()
+  ask(tab, "B7")
+  ask(tab, "B9")
+  tab.click("Fill it out")
+  expect verdict(tab) == "Every string belongs to B9. It takes 1 pedal move."
+  expect not tab.is_visible("Fill it out")
 }
