@@ -33,7 +33,7 @@ hgroup { position: absolute; top: 0; right: 3%; display: block; text-align: righ
 h1 { margin: 0; font-size: 5.4cqw; font-weight: 400; font-style: italic; line-height: 1.1; color: var(--gold); }
 hgroup p { width: 40cqw; margin: 0.6cqw 0 0 auto; font-size: 2.1cqw; line-height: 1.35; }
 
-.desk { display: grid; grid-template-columns: minmax(0, 1fr); align-content: center; gap: 0.625rem; min-height: 100dvh; padding: 0.75rem 0; }
+.desk { display: grid; grid-template-columns: minmax(0, 1fr); gap: 0.625rem; padding: max(0.75rem, 50dvh - 22.5rem) 0 0.75rem; }
 
 @media (max-width: 56rem) {
   main { grid-template-columns: minmax(0, 1fr); gap: 0; padding: 0.75rem 0.625rem; }
@@ -42,5 +42,5 @@ hgroup p { width: 40cqw; margin: 0.6cqw 0 0 auto; font-size: 2.1cqw; line-height
   hgroup { position: static; margin-bottom: 0.5rem; text-align: center; }
   h1 { font-size: 1.9rem; }
   hgroup p { width: auto; font-size: 0.875rem; }
-  .desk { min-height: 0; }
+  .desk { padding-top: 0.75rem; }
 }

@@ -1,9 +1,11 @@
+import widgets/toasts
 import widgets/tooltips
 import ./sound/speaker { Speaker, WebAudio }
 import ./state/keys
 import ./views/chooser { Chooser }
 import ./views/harp { Harp }
 import ./views/pedal_panel { PedalPanel }
+import ./views/sketch_panel { SketchPanel }
 import ./views/toolbar { Toolbar }
 import ./views/wheel { Wheel }
 
@@ -25,7 +27,9 @@ view Page() {
     <div class="desk">
       <Chooser/>
       <PedalPanel/>
+      <SketchPanel/>
     </div>
+    <toasts.ToastList/>
     <tooltips.Tooltips/>
   </main>
 }

@@ -1,4 +1,5 @@
 // The chords and scales that can be asked for, with their names and their notes.
+import json { Json }
 import ./pedals { Letter, Notch, Note, PitchClass, Setting }
 
 // `formula` has the degrees of the major scale that a kind takes, as a theory book writes them.
@@ -38,7 +39,7 @@ pub fn Kind.is_scale(self) -> Bool {
   self is :major_scale | :harmonic_minor | :melodic_minor | :whole_tone
 }
 
-pub data Chord { root: Note, kind: Kind }
+pub data Chord is Json { root: Note, kind: Kind }
 
 // One root for each pitch class, in its commonest spelling.
 pub const roots: List<Note> = "C Db D Eb E F F# G Ab A Bb B".split(' ')

@@ -1,4 +1,5 @@
 // The seven pedals, and the note that each one gives to its letter.
+import json { Json }
 
 pub table Foot | label: Str {
   left         | "Left foot"
@@ -34,7 +35,7 @@ claim every place in 0..7 { (pedal_order[place].foot == :left) == (place < 3) }
 pub type PitchClass = Int where 0 <= it < 12
 
 // A note as it's spelled. E♯ and F are different notes with the same pitch class.
-pub data Note { letter: Letter, notch: Notch }
+pub data Note is Json { letter: Letter, notch: Notch }
 
 pub fn Note.pitch_class(self) -> PitchClass { (@letter.semitones + @notch.shift).floor_mod(12) }
 
@@ -46,7 +47,7 @@ pub fn Note.label(self) -> Text {
 pub fn Note.signed_label(self) -> Text { "{@letter.label}{@notch.sign}" }
 
 // Where all seven pedals are, in the order of the letters from C.
-pub data Setting { notches: [Notch; 7] = [Notch.natural; 7] }
+pub data Setting is Json { notches: [Notch; 7] = [Notch.natural; 7] }
 
 pub fn Setting.notch(self, letter: Letter) -> Notch { @notches[Int(letter)] }
 

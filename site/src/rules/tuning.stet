@@ -1,10 +1,11 @@
 // A setting, with the chord that it's meant for.
+import json { Json }
 import ./chords { Chord, Tone }
 import ./fitting
 import ./pedals { Letter, Setting }
 
 // `chord` is none if the pedals were set by hand.
-pub data Tuning { setting: Setting, chord: Chord? = none }
+pub data Tuning is Json { setting: Setting, chord: Chord? = none }
 
 pub fn for_chord(chord: Chord, from: Setting) -> Tuning {
   Tuning { setting: fitting.choose(chord.pitch_classes(), from), chord }

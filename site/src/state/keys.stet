@@ -1,9 +1,12 @@
 // The keyboard's shortcuts.
 import widgets/shortcuts { Command, Keys }
 import ./player { Direction }
+import ./sketchbook
 import ../rules/pedals { Notch, Note, pedal_order }
 
-type Action = pedal(Note) | sweep(Direction) | damp_all
+type Action = pedal(Note) | sweep(Direction) | damp_all | recall(Int)
+
+pub const numbered_cards = 9
 
 // The three rows of letters are the three notches, and their first seven columns are the pedals.
 table key_row(notch: Notch) -> Str {
@@ -27,14 +30,19 @@ const hand_commands: List<Command<Action>> = [
   Command { id: :damp_all, label: "Damp all", keys: "escape" },
 ]
 
+const card_commands: List<Command<Action>> = List.filled_by(numbered_cards, place => {
+  Command { id: Action.recall(place), label: "Card {place + 1}", keys: "{place + 1}" }
+})
+
 var listener = shortcuts.Listener()
 
 pub fn press(event: KeyEvent) {
-  chosen = @listener.press(event, pedal_commands + hand_commands) else return
+  chosen = @listener.press(event, pedal_commands + hand_commands + card_commands) else return
   if event.repeat { return }
   match chosen {
     :pedal(note) => player.move_pedal(note)
-    :sweep(direction) => player.glissando(direction)
+    :sweep(direction) => player.perform(:glissando(direction))
     :damp_all => player.damp_all()
+    :recall(place) => sketchbook.recall(place)
   }
 }

@@ -4,11 +4,13 @@ import ./instrument
 import ../rules/chords { Chord }
 import ../rules/footwork { Step }
 import ../rules/pedals { Note, Setting }
+import ../rules/sketch { Card }
 import ../rules/strings
 import ../rules/tuning { Tuning }
 
 pub type Direction = up | down
 pub data Change { from: Setting, to: Tuning }
+pub type Request = glissando(Direction) | change(Change) | sketch(List<Card>)
 
 // A glissando leaves out the lowest octave, which would only rumble.
 const lowest_swept = 7
@@ -22,47 +24,77 @@ pub var change: Change? = none
 // What the feet are doing at this moment.
 pub var step: Step? = none
 
+// While a sketch is playing, this is the id of the card that it has reached.
+pub var playing: Int? = none
+
 // What the harp is tuned to, or will be when the feet have finished.
 pub live target = @change?.to else Tuning { setting: instrument.setting }
 
 pub fn move_pedal(note: Note) {
   if @target.setting.note(note.letter) == note { return }
-  finish_at_once()
+
+  // A glissando can go on through the change, but nothing else that needs the feet can.
+  if @step is not none or @playing is not none { stop() }
   @change = none
   instrument.mark([])
   instrument.set_pedals(instrument.setting.moved_to(note))
 }
 
-pub fn ask_for(chord: Chord) {
-  show(Change { from: instrument.setting, to: tuning.for_chord(chord, instrument.setting) })
-}
+pub fn ask_for(chord: Chord) { change_to(tuning.for_chord(chord, instrument.setting)) }
 
-pub action show(wanted: Change) {
+pub fn change_to(to: Tuning) { perform(:change(Change { from: instrument.setting, to })) }
+
+pub action perform(request: Request) {
   restart if running
 
-  glissando.stop()
-  await work_pedals(wanted)
-  if not hands.is_sweeping { await sweep(:up) }
-}
-
-pub action glissando(direction: Direction) {
-  restart if running
-
-  finish_at_once()
-  await sweep(direction)
+  @playing = none
+  match request {
+    :glissando(direction) => {
+      finish_footwork()
+      await sweep(direction)
+    }
+    :change(wanted) => await demonstrate(wanted, :up)
+    :sketch(cards) => await play_through(cards)
+  }
 }
 
 pub fn damp_all() {
-  finish_at_once()
-  glissando.stop()
+  stop()
   for string in strings.all { instrument.damp(string) }
 }
 
+pub fn stop_sketch() {
+  if @playing is not none { stop() }
+}
+
+fn stop() {
+  perform.stop()
+  @playing = none
+  finish_footwork()
+}
+
 // The page names the chord before the feet reach it, so they're never left halfway there.
-fn finish_at_once() {
-  show.stop()
+fn finish_footwork() {
   @step = none
   instrument.set_pedals(@target.setting)
+}
+
+fn play_through(cards: [Card]) {
+  for place, card in cards {
+    @playing = card.id
+    direction = if place % 2 == 0 { Direction.up } else { Direction.down }
+    await demonstrate(Change { from: instrument.setting, to: card.tuning }, direction)
+
+    // Someone who's doing the sweeping gets the time that the page's own sweep would have taken.
+    await sleep(if hands.is_sweeping { 2s } else { 250ms })
+  }
+
+  @playing = none
+}
+
+fn demonstrate(wanted: Change, direction: Direction) {
+  await work_pedals(wanted)
+  if not hands.is_sweeping { await sweep(direction) }
 }
 
 fn work_pedals(wanted: Change) {

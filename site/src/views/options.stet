@@ -23,7 +23,7 @@ pub view Options(change: Change, on.close) {
             class="plain"
             aria-pressed={option == change.to}
             on.click={
-              player.show(Change { from: change.from, to: option })
+              player.perform(:change(Change { from: change.from, to: option }))
               on.close()
             }
           >

@@ -4,6 +4,7 @@ import ./options { Options }
 import ./pedalboard { Pedalboard }
 import ./verdict { Verdict }
 import ../state/player { Change }
+import ../state/sketchbook
 
 pub view PedalPanel() {
   <section class="panel" aria-label="Pedals">
@@ -13,11 +14,14 @@ pub view PedalPanel() {
       <button
         class="small ghost"
         disabled={player.change is none}
-        on.click={if player.change is some(change) { player.show(change) }}
+        on.click={if player.change is some(change) { player.perform(:change(change)) }}
       >
         <Icon name={icons.footprints}/>"Replay footwork"
       </button>
       if player.change is some(change) { <OtherSettings change={change}/> }
+      <button class="small end" on.click={sketchbook.keep()}>
+        <Icon name={icons.plus}/>"Keep in sketch"
+      </button>
     </div>
   </section>
 }
@@ -37,7 +41,7 @@ view OtherSettings(change: Change) {
     <button
       class="small"
       data-tip="Spend more moves to sound more of the chord."
-      on.click={player.show(Change { from: change.from, to })}
+      on.click={player.perform(:change(Change { from: change.from, to }))}
     >
       "Fill it out"
     </button>

@@ -20,11 +20,15 @@ pub view Toolbar() {
     <button
       data-tip="Play a falling glissando"
       data-tip-keys=","
-      on.click={player.glissando(:down)}
+      on.click={player.perform(:glissando(:down))}
     >
       <Icon name={icons.trending_down}/>"Sweep down"
     </button>
-    <button data-tip="Play a rising glissando" data-tip-keys="." on.click={player.glissando(:up)}>
+    <button
+      data-tip="Play a rising glissando"
+      data-tip-keys="."
+      on.click={player.perform(:glissando(:up))}
+    >
       <Icon name={icons.trending_up}/>"Sweep up"
     </button>
     <button data-tip="Silence every string" data-tip-keys="Esc" on.click={player.damp_all()}>

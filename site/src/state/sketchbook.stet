@@ -1,0 +1,36 @@
+// The sketch, which is saved in the browser.
+import storage
+import extra/sortable
+import widgets/toasts
+import ./player
+import ../rules/sketch { Card }
+
+live saved = storage.slot("sketch", sketch.sample(), on.outside_change: player.stop_sketch())
+
+pub live current = @saved.value
+
+pub fn keep() {
+  kept = player.target
+  @saved.change(it => it.add(kept))
+}
+
+pub fn recall(place: Int) {
+  if @current.cards.get(place) is some(card) { player.change_to(card.tuning) }
+}
+
+pub fn reorder(move: sortable.Move<Int>) {
+  player.stop_sketch()
+  @saved.change(it => move.apply(edit it.cards, card => card.id))
+}
+
+pub action remove(cards: List<Card>, notice: Text) {
+  overlap if running
+
+  ids = cards.map(card => card.id)
+  place = @current.cards.find_where(card => ids.has(card.id)) else return
+  player.stop_sketch()
+  @saved.change(it => it.cards.retain(card => not ids.has(card.id)))
+  if await toasts.show_with_button(notice, "Undo") {
+    @saved.change(it => it.put_back(cards, place))
+  }
+}

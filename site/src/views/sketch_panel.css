@@ -1,0 +1,31 @@
+section:focus-visible { outline: none; }
+header { display: flex; align-items: center; gap: 0.375rem; }
+header h2 { flex: 1; }
+.play { width: 4.75rem; }
+p { display: grid; place-items: center; min-height: 6.25rem; margin: 0; text-align: center; }
+
+.cards { display: grid; grid-template-columns: repeat(auto-fill, minmax(6rem, 1fr)); gap: 0.375rem; margin: 0; padding: 0; }
+
+/* The handle, the key and the bin share the top row of a card. */
+.cards :global(li) {
+  display: grid;
+  grid-template: auto 1fr / 1.5rem 1fr 1.5rem;
+  place-items: center;
+  gap: 0;
+  margin: 0;
+  padding: 0;
+  border: 1px solid transparent;
+  border-radius: 0.5rem;
+  background: var(--raised);
+}
+
+.cards :global(li:has([aria-pressed="true"])) { border-color: var(--gold); color: var(--gold); }
+
+.kept { grid-area: 2 / 1 / 3 / 4; place-self: stretch; display: grid; justify-content: center; justify-items: center; gap: 0; padding: 0 0 0.25rem; }
+.kept:hover { color: var(--gold); }
+.name { font: 1.05rem/1.15 var(--font-heading); text-align: center; white-space: normal; }
+.moves { font-size: 0.72rem; color: var(--muted-foreground); text-align: center; white-space: normal; }
+.muffle { color: var(--felt); }
+.remove { display: grid; place-content: center; width: 1.5rem; height: 1.5rem; color: var(--muted-foreground); }
+.remove :global(svg) { width: 0.8rem; }
+.remove:hover { color: var(--felt); }

@@ -1,0 +1,82 @@
+// The tunings that have been kept, as a row of cards.
+import icons { Icon }
+import extra/sortable { Sortable }
+import ./diagram { Diagram }
+import ../rules/sketch { Card }
+import ../state/keys
+import ../state/player
+import ../state/sketchbook
+
+pub view SketchPanel() {
+  live cards = sketchbook.current.cards
+
+  <section class="panel" tabindex="-1" aria-label="Your sketch">
+    <header>
+      <h2>"Your sketch"</h2>
+      <button
+        class="small ghost"
+        disabled={@cards.is_empty()}
+        on.click={sketchbook.remove(@cards, "Sketch cleared")}
+      >
+        "Clear"
+      </button>
+      <button
+        class="small primary play"
+        disabled={@cards.is_empty()}
+        on.click={
+          if player.playing is none { player.perform(:sketch(@cards)) } else { player.damp_all() }
+        }
+      >
+        if player.playing is none {
+          <Icon name={icons.play}/>"Play"
+        } else {
+          <Icon name={icons.square}/>"Stop"
+        }
+      </button>
+    </header>
+    if @cards.is_empty() {
+      <p class="muted">"Find a sound that you like, and keep it here to build a progression."</p>
+    } else {
+      <Sortable
+        class="cards"
+        items={@cards}
+        id={card => card.id}
+        name={card => card.tuning.label()}
+        label="Kept tunings"
+        flow={:across}
+        on.move={sketchbook.reorder(value)}
+      >
+        view row(card) { <KeptCard card={card}/> }
+      </Sortable>
+    }
+  </section>
+}
+
+view KeptCard(card: Card) {
+  live name = card.tuning.label()
+  live is_current = if player.playing is some(id) {
+    id == card.id
+  } else {
+    player.target == card.tuning
+  }
+
+  place = sketchbook.current.cards.find_where(other => other.id == card.id) else return
+  muffled = card.tuning.to_muffle().map(letter => letter.label)
+
+  <button class="plain kept" aria-pressed={@is_current} on.click={sketchbook.recall(place)}>
+    <span class="name">{@name}</span>
+    <Diagram setting={card.tuning.setting}/>
+    <small class="moves">
+      {sketchbook.current.moves_into(place)?.with_noun("move", "moves") else "start"}
+      if not muffled.is_empty() { <span class="muffle">" ✕ {muffled.join(" ")}"</span> }
+    </small>
+  </button>
+  if place < keys.numbered_cards { <kbd>"{place + 1}"</kbd> }
+  <button
+    class="plain remove"
+    aria-label="Remove {@name}"
+    on.click={sketchbook.remove([card], "{@name} removed")}
+  >
+    <Icon name={icons.trash_2}/>
+  </button>
+}

@@ -1,0 +1,83 @@
+import test_tabs { BrowserTab, css, wait }
+import ../playing { Silent, ask, heard, marked, open_harp, pedals_shown, tuning_name }
+import ../sound/speaker { Speaker }
+
+with test_tabs, Speaker = Silent {}
+
+fn kept(tab: BrowserTab) -> Text { tab.texts(css(".kept .name")).join(", ") }
+
+fn pitch_classes(pitches: [Int]) -> List<Int> {
+  List.filled_by(12, i => i).filter(i => pitches.any(pitch => pitch % 12 == i))
+}
+
+test "the sample sketch plays each of its chords in turn" {
+  tab = open_harp()
+  expect kept(tab) == "G♭maj7, E♭m7, Cdim7, D♭6/9"
+  expect tab.texts(css(".kept .moves")) == ["start", "2 moves", "4 moves", "5 moves"]
+  tab.click("Play")
+  expect tab.is_visible("Stop")
+  wait(15s)
+  expect heard().size == 160 and tab.is_visible("Play")
+  expect pitch_classes(heard()[..40]) == [1, 5, 6, 10]
+  expect pitch_classes(heard()[40..80]) == [1, 3, 6, 10]
+  expect pitch_classes(heard()[80..120]) == [0, 3, 6, 9]
+  expect pitch_classes(heard()[120..]) == [1, 3, 5, 8, 10]
+}
+
+test "a kept tuning outlasts a reload, and its key brings back its pedals and its marks" {
+  tab = open_harp()
+  ask(tab, "C", then_wait: 0s)
+  tab.click("Keep in sketch")
+  tab.reload()
+  tab.press("q")
+  tab.press("5")
+  wait(1s)
+  expect pedals_shown(tab) == "D♮ C♮ B♯ E♮ F♭ G♮ A♮" and marked(tab) == "DA".repeat(6) + "D"
+  expect tab.texts(css(".kept[aria-pressed=true] .moves")) == ["7 moves ✕ D A"]
+  tab.press("6")
+  expect tuning_name(tab) == "C major"
+}
+
+test "undoing a removal keeps what was added since" {
+  tab = open_harp()
+  tab.click(each("Remove E♭m7", "Clear"))
+  expect not kept(tab).contains("E♭m7")
+  tab.press_in("Keep in sketch", "enter")
+  tab.click("Undo")
+  expect kept(tab) == "G♭maj7, E♭m7, Cdim7, D♭6/9, C major scale"
+}
+
+test "an empty sketch stays empty, and can't be played" {
+  tab = open_harp()
+  tab.click("Clear")
+  tab.reload()
+  expect kept(tab) == "" and tab.is_disabled("Play")
+}
+
+test "moving a card counts the moves again" {
+  tab = open_harp()
+  tab.press_in(css(".cards li:first-child > :first-child"), "space")
+  tab.press("right")
+  tab.press("space")
+  expect kept(tab) == "E♭m7, G♭maj7, Cdim7, D♭6/9"
+  expect tab.texts(css(".kept .moves")) == ["start", "2 moves", "6 moves", "5 moves"]
+}
+
+test "a sketch stops when it's interrupted or edited" {
+  set_time_limit(2m)
+  tab = open_harp()
+  tab.click("Play")
+  wait(500ms)
+  tab.click(each("Stop", "Clear", "Remove Cdim7", "Sweep up"))
+  wait(10s)
+  expect tab.is_visible("Play") and tuning_name(tab) == "G♭maj7"
+  expect pedals_shown(tab) == "D♭ C♯ B♭ E♯ F♮ G♭ A♯"
+}
+
+test "two tabs add to the same sketch" {
+  (first, second) = (open_harp(), open_harp())
+  first.click("Keep in sketch")
+  second.press("b")
+  second.click("Keep in sketch")
+  expect kept(first) == "G♭maj7, E♭m7, Cdim7, D♭6/9, C major scale, G major scale"
+}
