@@ -41,4 +41,4 @@ svg { display: block; }
   background: var(--panel);
 }
 
-.panel h2 { margin: 0; font-size: 1.15rem; font-weight: 400; color: var(--gold); }
+h2 { font: 400 1.2rem/1.3 var(--font-heading); letter-spacing: 0; color: var(--gold); }

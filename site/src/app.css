@@ -1,6 +1,6 @@
 main {
   display: grid;
-  grid-template-columns: minmax(0, 1fr) minmax(27rem, 35rem);
+  grid-template-columns: minmax(0, 1fr) clamp(27rem, 44vw, 35rem);
   align-items: start;
   gap: 1.25rem;
   max-width: 104rem;
@@ -41,6 +41,6 @@ hgroup p { width: 40cqw; margin: 0.6cqw 0 0 auto; font-size: 2.1cqw; line-height
   .instrument { width: min(100%, 90dvh); }
   hgroup { position: static; margin-bottom: 0.5rem; text-align: center; }
   h1 { font-size: 1.9rem; }
-  hgroup p { width: auto; font-size: 0.875rem; }
+  hgroup p { width: auto; text-wrap: balance; font-size: 0.875rem; }
   .desk { padding-top: 0.75rem; }
 }

@@ -24,7 +24,7 @@ const pedal_commands: List<Command<Action>> = pedal_order
   .flat_map(letter => Notch.all.map(notch => Note { letter, notch }))
   .map(note => Command { id: Action.pedal(note), label: note.signed_label(), keys: key_for(note) })
 
-const hand_commands: List<Command<Action>> = [
+pub const hand_commands: List<Command<Action>> = [
   Command { id: :sweep(:down), label: "Sweep down", keys: "," },
   Command { id: :sweep(:up), label: "Sweep up", keys: "." },
   Command { id: :damp_all, label: "Damp all", keys: "escape" },

@@ -1,3 +1,4 @@
+section { container-type: inline-size; }
 section:focus-visible { outline: none; }
 header { display: flex; flex-wrap: wrap; align-items: center; gap: 0.25rem 0; }
 header > small { margin: 0 0.75rem 0 auto; }
@@ -25,7 +26,7 @@ header > small { margin: 0 0.75rem 0 auto; }
   color: var(--felt);
 }
 
-@media (max-width: 32rem) {
+@container (max-width: 30rem) {
   .name-field { width: 100%; }
   .kinds { grid-template-columns: repeat(4, minmax(0, 1fr)); }
 }

@@ -16,11 +16,12 @@ pub view PedalPanel() {
         disabled={player.change is none}
         on.click={if player.change is some(change) { player.perform(:change(change)) }}
       >
-        <Icon name={icons.footprints}/>"Replay footwork"
+        <Icon name={icons.footprints}/>
+        <span>"Replay"<span class="wide-only">" footwork"</span></span>
       </button>
       if player.change is some(change) { <OtherSettings change={change}/> }
       <button class="small end" on.click={sketchbook.keep()}>
-        <Icon name={icons.plus}/>"Keep in sketch"
+        <Icon name={icons.plus}/><span>"Keep"<span class="wide-only">" in sketch"</span></span>
       </button>
     </div>
   </section>

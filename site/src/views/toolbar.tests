@@ -36,3 +36,12 @@ test "a glissando is silent under a resting palm" {
   wait(2s)
   expect heard().filter(pitch => 59 <= pitch <= 72) == [59, 72]
 }
+
+test "the help opens and closes, and no key plays the harp behind it" {
+  tab = open_tab("/")
+  tab.click("How to play")
+  tab.press(".")
+  expect tab.is_visible("Close") and heard() == []
+  tab.press("escape")
+  expect not tab.is_visible("Close")
+}

@@ -11,6 +11,6 @@ strong { font-weight: 500; color: var(--ivory); }
 label { flex: none; }
 
 @media (max-width: 32rem) {
-  .verdict { min-height: 4lh; }
+  .verdict { min-height: 3lh; }
   .spelling { display: none; }
 }
