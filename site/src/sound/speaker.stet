@@ -1,5 +1,6 @@
 // Plays the strings through Web Audio.
 import browser
+import widgets/toasts
 import ./synthesis
 import ../rules/pedals { Setting }
 import ../rules/strings { StringNumber, string_count }
@@ -35,7 +36,12 @@ var voices = Map<Int, Voice>()
 fn start_voice(string: StringNumber, pitch: Int, strength: F64, delay: F64) {
   if @hall is none and window.supports("AudioContext") { @hall = new_hall() }
   Hall { context, stage } = @hall else return
-  if context.state != :running { wake(context) }
+  if context.state != :running {
+    drop_waiting_voices()
+    wake(context)
+    explain_silence(context)
+  }
+
   end_voice(string, delay)
 
   source = AudioBufferSourceNode(context, buffer: recording(string), detune: cents(string, pitch))
@@ -74,6 +80,22 @@ fn recording(string: StringNumber) -> AudioBuffer {
   buffer.copy_to_channel(samples, 0)
   @recordings[string] = buffer
   buffer
+}
+
+// Notes that pile up while the sound is held back would all burst out together when it's allowed.
+fn drop_waiting_voices() {
+  for _, voice in @voices { voice.source.stop() }
+  @voices.clear()
+}
+
+// On a touch screen, a sweep doesn't count as the click that allows sound.
+action explain_silence(context: AudioContext) {
+  skip if running
+
+  await sleep(700ms)
+  if context.state == :running { return }
+  toasts.show("Tap a string once to turn the sound on.", duration: 5s)
+  await sleep(5s)
 }
 
 action wake(context: AudioContext) {
