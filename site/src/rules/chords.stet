@@ -86,7 +86,7 @@ pub fn matching(typed: Str) -> List<Chord> {
 
   // Capitals don't matter, except that CM7 is major and Cm7 is minor.
   is_major = rest is "M" | "M6" | "M7" | "M9"
-  suffix = if is_major { "maj" + rest.replace("M", "") } else { rest.lower_ascii() }
+  suffix = if is_major { rest.replace("M", "maj") } else { rest.lower_ascii() }
 
   Kind.all
     .filter(kind => spellings(kind).any(spelling => spelling.starts_with(suffix)))

@@ -39,12 +39,13 @@ view OtherSettings(change: Change) {
     </button>
   }
   if @fuller is some(to) {
+    added = change.to.left_out().filter(tone => not to.left_out().has(tone))
     <button
       class="small"
       data-tip="Spend more moves to sound more of the chord."
       on.click={player.perform(:change(Change { from: change.from, to }))}
     >
-      "Fill it out"
+      "Add {added.map(tone => tone.label).join(" ")}"
     </button>
   }
   if @listed is some(listed) { <Options change={listed} on.close={@listed = none}/> }

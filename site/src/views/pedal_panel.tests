@@ -62,7 +62,7 @@ test "a chord that lacks a note can be filled out" {
   tab = open_harp()
   ask(tab, "B7")
   ask(tab, "B9")
-  tab.click("Fill it out")
+  tab.click("Add C♯")
   expect verdict(tab) == "Every string belongs to B9. It takes 1 pedal move."
-  expect not tab.is_visible("Fill it out")
+  expect not tab.is_visible("Add C♯")
 }

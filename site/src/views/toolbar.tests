@@ -45,3 +45,12 @@ test "the help opens and closes, and no key plays the harp behind it" {
   tab.press("escape")
   expect not tab.is_visible("Close")
 }
+
+test "a pedal changes a glissando as it goes" {
+  tab = open_tab("/")
+  tab.press(".")
+  wait(500ms)
+  tab.press("n")
+  wait(2s)
+  expect heard().size == 40 and heard()[4] == 43 and heard()[39] == 104
+}

@@ -18,7 +18,7 @@ pub view Wheel() {
     class="wheel"
     viewBox="-140 -140 280 280"
     role="img"
-    aria-label="The strings sound {@pitches.size} notes, of which {@doubled} are doubled."
+    aria-label="Different notes: {@pitches.size}. Doubled: {@doubled}."
   >
     <circle class="ring" r={radius}/>
     for semitones in 0..12 {
@@ -28,7 +28,7 @@ pub view Wheel() {
     <polygon
       points={@pitches.map(pitch => on_ring(F64(pitch))).map(at => "{at.x},{at.y}").join(" ")}
     />
-    <text class="count" y="-8">"{@pitches.size} notes"</text>
+    <text class="count" y="-8">{@pitches.size.with_noun("note", "notes")}</text>
     <text class="doubled" y="19">
       if @doubled == 0 { "none doubled" } else { "{@doubled} doubled" }
     </text>
