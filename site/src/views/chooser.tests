@@ -110,3 +110,12 @@ test "the page leaves the sweeping to someone who has already begun" {
   wait(3s)
   expect heard() == [60]
 }
+
+test "a new chord is muffled, even if the last one was let ring" {
+  tab = open_harp()
+  ask(tab, "C")
+  tab.click("Muffle them")
+  expect not tab.is_checked("Muffle them")
+  ask(tab, "Cm7")
+  expect tab.is_checked("Muffle them") and tab.count(css(".string.muffled")) == 7
+}

@@ -64,3 +64,11 @@ test "an interrupted touch doesn't leave a palm on the strings" {
   tab.cancel_touch()
   expect tab.count(css(".palm")) == 0
 }
+
+test "the right button is a palm too" {
+  tab = open_tab("/")
+  sweep_middle_octave(tab)
+  point(tab, 370.0)
+  tab.right_click(harp())
+  expect ringing(tab) == "F G A B" and tab.count(css(".palm")) == 0
+}

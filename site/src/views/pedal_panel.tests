@@ -66,3 +66,12 @@ test "a chord that lacks a note can be filled out" {
   expect verdict(tab) == "Every string belongs to B9. It takes 1 pedal move."
   expect not tab.is_visible("Add C♯")
 }
+
+test "another setting's moves are counted from where the pedals were before the chord" {
+  tab = open_harp()
+  tab.click("E♭9")
+  wait(2s)
+  tab.click("4 settings")
+  tab.click(css("dialog button", showing: "D♯ C♯ B♭ E♭ F G A♯"))
+  expect verdict(tab) == "Every string belongs to E♭9. It takes 5 pedal moves."
+}

@@ -81,3 +81,20 @@ test "two tabs add to the same sketch" {
   second.click("Keep in sketch")
   expect kept(first) == "G♭maj7, E♭m7, Cdim7, D♭6/9, C major scale, G major scale"
 }
+
+test "moving a pedal by hand takes over from a sketch, even between its changes" {
+  tab = open_harp()
+  tab.click("Play")
+  wait(1500ms)
+  tab.press("b")
+  wait(5s)
+  expect tab.is_visible("Play") and pedals_shown(tab) == "D♭ C♯ B♭ E♯ F♯ G♭ A♯"
+}
+
+test "a card draws its own pedals, and a click sets them" {
+  tab = open_harp()
+  expect tab.name_of(css(".cards li:nth-child(3) .diagram")) == "Pedal diagram: D♯ C B♯ E♭ F♯ G♭ A"
+  tab.click(css(".kept", showing: "Cdim7"))
+  wait(1500ms)
+  expect pedals_shown(tab) == "D♯ C♮ B♯ E♭ F♯ G♭ A♮"
+}
