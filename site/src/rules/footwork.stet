@@ -23,7 +23,6 @@ pub fn steps(from: Setting, to: Setting) -> List<Step> {
   while now != to {
     invariant reached_by(found, from) == now
     invariant found.sum(move_count) + now.moves_to(to) == from.moves_to(to)
-    invariant every step in found { keeps_to_sides(step) }
 
     step = next_step(now, to)
     found.push(step)

@@ -104,6 +104,8 @@ fn settings_of_first(count: Int) -> List<Setting> {
     if setting.is_natural_from(count) {
       spec plain = setting.moved_to(Note { letter, notch: :natural })
       prove earlier.has(plain)
+
+      // So each setting is an earlier one, with at most this pedal moved.
       prove plain.moved_to(setting.note(letter)) == setting
     }
   }
