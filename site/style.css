@@ -42,3 +42,4 @@ svg { display: block; }
 }
 
 h2 { font: 400 1.2rem/1.3 var(--font-heading); letter-spacing: 0; color: var(--gold); }
+.panel > header h2 { margin: 0; }
