@@ -31,7 +31,13 @@ pub fn to_muffle(setting: Setting, chord: [PitchClass]) -> List<Letter> {
 
 // The notes of the chord that no string sounds. Even a setting that fits may leave some out.
 pub fn left_out(setting: Setting, chord: [PitchClass]) -> List<PitchClass> {
+  claim result == chord.filter(tone => not is_sounded(tone, setting))
+
   chord.filter(tone => not Letter.all.any(letter => setting.note(letter).pitch_class() == tone))
+}
+
+pub spec fn is_sounded(tone: PitchClass, setting: Setting) -> Bool {
+  any string: StringNumber { strings.pitch(string, setting) % 12 == tone }
 }
 
 // A pedal has to give a note of the chord. If none of its notches does, its strings will be
@@ -50,11 +56,25 @@ fn is_option(setting: Setting, chord: [PitchClass], from: Setting) -> Bool {
   Letter.all.all(letter => is_allowed(setting.note(letter), chord, from))
 }
 
+// Fewer moves are better. Ties go to the fuller chord, and then to the shorter way for the feet.
+pub spec fn is_no_worse(one: Setting, other: Setting, chord: [PitchClass], from: Setting) -> Bool {
+  if from.moves_to(one) != from.moves_to(other) {
+    from.moves_to(one) < from.moves_to(other)
+  } else if left_out(one, chord).size != left_out(other, chord).size {
+    left_out(one, chord).size < left_out(other, chord).size
+  } else {
+    from.travel_to(one) <= from.travel_to(other)
+  }
+}
+
 // Lists the settings that fit the chord or, if none does, those that muffle the fewest strings. The
-// fewest moves come first. Ties go to the fuller chord, and then to the shorter way for the feet.
+// best comes first.
 pub fn options(chord: [PitchClass], from: Setting) -> List<Setting> {
   claim every setting: Setting { result.has(setting) == is_option(setting, chord, from) }
   claim every setting in result { from.moves_to(result[0]) <= from.moves_to(setting) }
+  claim every later in 0..result.size {
+    every earlier in 0..later { is_no_worse(result[earlier], result[later], chord, from) }
+  }
 
   pedals.all_settings()
     .filter(setting => is_option(setting, chord, from))
@@ -78,6 +98,9 @@ pub fn choose(chord: [PitchClass], from: Setting) -> Setting {
   }
 
   claim is_option(result, chord, from)
+  claim every other: Setting {
+    if is_option(other, chord, from) { is_no_worse(result, other, chord, from) }
+  }
 
   // The only recursion is seven calls deep, with one for each pedal.
   claim never panics except ["deep recursion"]

@@ -66,11 +66,28 @@ pub fn Setting.moved_to(self, note: Note) -> Setting {
 
 // A move takes one pedal to another notch. From flat to sharp is one push, and so one move.
 pub fn Setting.moves_to(self, other: Setting) -> Int {
+  claim 0 <= result <= 7 and (result == 0) == (self == other)
+
   Letter.all.count(letter => @notch(letter) != other.notch(letter))
+}
+
+// Putting a wrong pedal right saves exactly one move, and no other push saves any. So the count is
+// that of the shortest way there.
+pub proof fn a_push_is_one_move(from: Setting, to: Setting, push: Note) {
+  spec was_right = from.notch(push.letter) == to.notch(push.letter)
+  spec is_right = push.notch == to.notch(push.letter)
+  claim from.moves_to(to) - from.moved_to(push).moves_to(to)
+    == if was_right == is_right { 0 } else if is_right { 1 } else { -1 }
 }
 
 // How many notches the pedals pass in all.
 pub fn Setting.travel_to(self, other: Setting) -> Int {
+  // Each move passes one notch, or two if it's between flat and sharp.
+  claim result
+    == @moves_to(other) + Letter.all.count(letter => {
+      (@notch(letter), other.notch(letter)) is (:flat, :sharp) | (:sharp, :flat)
+    })
+
   Letter.all.sum(letter => (@notch(letter).shift - other.notch(letter).shift).abs())
 }
 
