@@ -1,5 +1,6 @@
 // The chords and scales that can be asked for, with their names and their notes.
 import json { Json }
+import ./fitting
 import ./pedals { Letter, Notch, Note, PitchClass, Setting }
 
 // `formula` has the degrees of the major scale that a kind takes, as a theory book writes them.
@@ -71,8 +72,16 @@ fn tone_above(root: Note, degree: Str) -> Tone {
   Tone { pitch_class, label: "{letter.label}{signs}" }
 }
 
+pub spec fn Chord.is_sounded_by(self, setting: Setting) -> Bool {
+  every tone: PitchClass {
+    @pitch_classes().has(tone) == fitting.is_sounded(tone, setting)
+  }
+}
+
 // The chords that have exactly the notes that this setting sounds.
 pub fn sounded_by(setting: Setting) -> List<Chord> {
+  claim every chord in result { chord.is_sounded_by(setting) }
+
   sounded = Letter.all.map(letter => setting.note(letter).pitch_class())
   Kind.all.flat_map(kind => roots.map(root => Chord { root, kind })).filter(chord => {
     wanted = chord.pitch_classes()

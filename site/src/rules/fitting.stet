@@ -10,6 +10,12 @@ pub spec fn fits(setting: Setting, chord: [PitchClass]) -> Bool {
 }
 
 fn can_belong(letter: Letter, chord: [PitchClass]) -> Bool {
+  claim result == any setting: Setting { belongs(setting.note(letter), chord) }
+
+  prove every notch: Notch {
+    Setting {}.moved_to(Note { letter, notch }).note(letter) == Note { letter, notch }
+  }
+
   Notch.all.any(notch => belongs(Note { letter, notch }, chord))
 }
 
@@ -37,12 +43,14 @@ pub fn left_out(setting: Setting, chord: [PitchClass]) -> List<PitchClass> {
 }
 
 pub spec fn is_sounded(tone: PitchClass, setting: Setting) -> Bool {
+  claim result == Letter.all.any(letter => setting.note(letter).pitch_class() == tone)
+
   any string: StringNumber { strings.pitch(string, setting) % 12 == tone }
 }
 
 // A pedal has to give a note of the chord. If none of its notches does, its strings will be
 // muffled, so it stays where it is.
-fn is_allowed(note: Note, chord: [PitchClass], from: Setting) -> Bool {
+pub fn is_allowed(note: Note, chord: [PitchClass], from: Setting) -> Bool {
   if can_belong(note.letter, chord) {
     belongs(note, chord)
   } else {
@@ -50,7 +58,7 @@ fn is_allowed(note: Note, chord: [PitchClass], from: Setting) -> Bool {
   }
 }
 
-fn is_option(setting: Setting, chord: [PitchClass], from: Setting) -> Bool {
+pub fn is_option(setting: Setting, chord: [PitchClass], from: Setting) -> Bool {
   claim result == every letter: Letter { is_allowed(setting.note(letter), chord, from) }
 
   Letter.all.all(letter => is_allowed(setting.note(letter), chord, from))
