@@ -38,6 +38,8 @@ pub fn tuning_name(tab: BrowserTab) -> Text { tab.texts(css("#tuning-name"))[0] 
 
 pub fn marked(tab: BrowserTab) -> Text { tab.texts(css(".string:has(.mark)")).join("") }
 
+pub fn kept(tab: BrowserTab) -> Text { tab.texts(css(".kept .name")).join(", ") }
+
 // The strings are drawn only twice a second, which makes a long wait quicker.
 pub fn open_harp() -> BrowserTab {
   tab = open_tab("/")

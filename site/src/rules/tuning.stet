@@ -153,6 +153,26 @@ pub fn Tuning.fuller(self, from: Setting) -> Tuning? {
   if fullest.left_out().size < missing { fullest } else { none }
 }
 
+// Says whether each string that's outside the chord would be outside it in every setting.
+pub spec fn Tuning.suits_its_chord(self) -> Bool {
+  asked = @chord else return true
+  is_option(@setting, asked, @setting)
+}
+
+// A damaged card may muffle strings that a pedal could save, and the page would then say falsely
+// that no setting fits. So it keeps its pedals, and loses its chord.
+pub fn Tuning.mended(self) -> Tuning {
+  claim result == if @suits_its_chord() { self } else { Tuning { setting: @setting } }
+
+  chord = @chord else return self
+  proof letters_speak_for_strings(@setting, chord, @setting)
+  if fitting.is_option(@setting, chord.pitch_classes(), @setting) {
+    self
+  } else {
+    Tuning { setting: @setting }
+  }
+}
+
 // The chord that was asked for, or else one that the pedals happen to make.
 pub fn Tuning.heard_as(self) -> Chord? {
   claim if @chord is not none { result == @chord }

@@ -5,7 +5,12 @@ import widgets/toasts
 import ./player
 import ../rules/sketch { Card }
 
-live saved = storage.slot("sketch", sketch.sample(), on.outside_change: player.stop_sketch())
+live saved = storage.slot(
+  "sketch",
+  sketch.sample(),
+  from_text: sketch.from_saved,
+  on.outside_change: player.stop_sketch(),
+)
 
 pub live current = @saved.value
 

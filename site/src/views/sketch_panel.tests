@@ -1,10 +1,8 @@
 import test_tabs { BrowserTab, css, wait }
-import ../playing { Silent, ask, heard, marked, open_harp, pedals_shown, tuning_name }
+import ../playing { Silent, ask, heard, kept, marked, open_harp, pedals_shown, tuning_name }
 import ../sound/speaker { Speaker }
 
 with test_tabs, Speaker = Silent {}
-
-fn kept(tab: BrowserTab) -> Text { tab.texts(css(".kept .name")).join(", ") }
 
 fn pitch_classes(pitches: [Int]) -> List<Int> {
   List.filled_by(12, i => i).filter(i => pitches.any(pitch => pitch % 12 == i))
