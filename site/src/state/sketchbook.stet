@@ -5,18 +5,13 @@ import widgets/toasts
 import ./player
 import ../rules/sketch { Card }
 
-live saved = storage.slot(
-  "sketch",
-  sketch.sample(),
-  from_text: sketch.from_saved,
-  on.outside_change: player.stop_sketch(),
-)
+live saved = storage.slot("sketch", sketch.sample(), on.outside_change: player.stop_sketch())
 
-pub live current = @saved.value
+pub live current = @saved.value.mended()
 
 pub fn keep() {
   kept = player.target
-  @saved.change(it => it.add(kept))
+  @saved.change(stored => stored.as_sketch(it => it.add(kept)))
 }
 
 pub fn recall(place: Int) {
@@ -25,7 +20,7 @@ pub fn recall(place: Int) {
 
 pub fn reorder(move: sortable.Move<Int>) {
   player.stop_sketch()
-  @saved.change(it => move.apply(edit it.cards, card => card.id))
+  @saved.change(stored => stored.as_sketch(it => it.reorder(move)))
 }
 
 pub action remove(cards: List<Card>, notice: Text) {
@@ -34,8 +29,8 @@ pub action remove(cards: List<Card>, notice: Text) {
   ids = cards.map(card => card.id)
   place = @current.cards.find_where(card => ids.has(card.id)) else return
   player.stop_sketch()
-  @saved.change(it => it.cards.retain(card => not ids.has(card.id)))
+  @saved.change(stored => stored.as_sketch(it => it.remove(cards)))
   if await toasts.show_with_button(notice, "Undo") {
-    @saved.change(it => it.put_back(cards, place))
+    @saved.change(stored => stored.as_sketch(it => it.put_back(cards, place)))
   }
 }
