@@ -1,4 +1,5 @@
 import test_tabs { css, open_tab }
+import ./agreement { expect_agreement }
 import ./playing { Silent, ask, open_harp, ringing, sweep_middle_octave }
 
 test "the harp plays through the browser's own audio" with test_tabs {
@@ -24,9 +25,12 @@ test "the page and its chords' names fit a phone, a tablet and a laptop"
   }
 }
 
-test "random use breaks nothing" with test_tabs, Speaker = Silent {} {
+test "random use breaks nothing, and leaves the harp agreeing with the chord that's named"
+    with test_tabs, Speaker = Silent {} {
   set_time_limit(2m)
   tab = open_harp()
-  tab.run_random_steps(60)
-  expect tab.count(css(".string")) == 47
+  for _ in 0..20 {
+    tab.run_random_steps(3)
+    expect_agreement(tab)
+  }
 }
