@@ -1,6 +1,7 @@
 import widgets/toasts
 import widgets/tooltips
 import ./sound/speaker { Speaker, WebAudio }
+import ./state/instrument
 import ./state/keys
 import ./views/chooser { Chooser }
 import ./views/harp { Harp }
@@ -10,6 +11,9 @@ import ./views/toolbar { Toolbar }
 import ./views/wheel { Wheel }
 
 with Speaker = WebAudio {}
+
+// Every note goes through the instrument, which gives it its pedal's pitch or muffles it.
+claim never uses Speaker.pluck except [instrument.pluck]
 
 view Page() {
   <main class="dark" on.keydown={keys.press(event)}>

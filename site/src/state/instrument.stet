@@ -1,5 +1,6 @@
 // The harp as it is now: where its pedals are, and which strings are ringing.
-import ../rules/pedals { Letter, Setting }
+import ../rules/pedaling { Pedaling }
+import ../rules/pedals { Letter }
 import ../rules/strings { StringNumber, string_count }
 import ../sound/speaker { Speaker }
 import ../sound/synthesis
@@ -7,13 +8,14 @@ import ../sound/synthesis
 // Below this level, a string is drawn at rest.
 const faintest_level = 0.015
 
-pub var setting = Setting {}
+pub var feet = Pedaling()
+pub live setting = @feet.setting
 
 // How widely each string is swinging, from 0 to 1.
 pub var levels = List.filled(string_count, 0.0)
 
 // The letters that are marked for muffling. They're silent only while `is_muffling` is true.
-pub var marked: List<Letter> = []
+pub live marked = @feet.marked()
 pub var is_muffling = true
 
 pub fn loudest(letter: Letter) -> F64 {
@@ -27,11 +29,6 @@ pub fn loudest(letter: Letter) -> F64 {
 
 pub fn is_muffled(letter: Letter) -> Bool { @is_muffling and @marked.has(letter) }
 
-pub fn mark(letters: [Letter]) {
-  @marked = letters
-  set_muffling(true)
-}
-
 pub fn set_muffling(is_on: Bool) {
   @is_muffling = is_on
   for string in strings.all {
@@ -40,6 +37,10 @@ pub fn set_muffling(is_on: Bool) {
 }
 
 pub fn pluck(string: StringNumber, strength: F64, delay: F64 = 0.0) {
+  claim before Speaker.pluck(sounded, pitch, _, _) {
+    pitch == strings.pitch(sounded, @setting) and not is_muffled(strings.letter_of(sounded))
+  }
+
   if is_muffled(strings.letter_of(string)) { return }
   Speaker.pluck(string, strings.pitch(string, @setting), strength, delay)
   @levels[string] = strength
@@ -51,13 +52,13 @@ pub fn damp(string: StringNumber) {
 }
 
 // A string that's still ringing bends to its new pitch, as it does on a real harp.
-pub fn set_pedals(to: Setting) {
+pub fn set_pedals(to: Pedaling) {
   for string in strings.all {
-    pitch = strings.pitch(string, to)
+    pitch = strings.pitch(string, to.setting)
     if pitch != strings.pitch(string, @setting) { Speaker.retune(string, pitch) }
   }
 
-  @setting = to
+  @feet = to
 }
 
 task fade {

@@ -2,14 +2,14 @@
 import ./hands
 import ./instrument
 import ../rules/chords { Chord }
-import ../rules/footwork { Step }
-import ../rules/pedals { Note, Setting }
+import ../rules/footwork
+import ../rules/pedaling { Change }
+import ../rules/pedals { Note }
 import ../rules/sketch { Card }
 import ../rules/strings
 import ../rules/tuning { Tuning }
 
 pub type Direction = up | down
-pub data Change { from: Setting, to: Tuning }
 pub type Request = glissando(Direction) | change(Change) | sketch(List<Card>)
 
 // A glissando leaves out the lowest octave, which would only rumble.
@@ -18,26 +18,22 @@ const lowest_swept = 7
 const time_to_reach_pedal = 170ms
 const time_to_push_pedal = 200ms
 
-// The change whose footwork is shown. It's none once a pedal has been moved by hand.
-pub var change: Change? = none
-
-// What the feet are doing at this moment.
-pub var step: Step? = none
+pub live change = instrument.feet.change
+pub live step = instrument.feet.step
+pub live target = instrument.feet.target()
 
 // While a sketch is playing, this is the id of the card that it has reached.
 pub var playing: Int? = none
 
-// What the harp is tuned to, or will be when the feet have finished.
-pub live target = @change?.to else Tuning { setting: instrument.setting }
+// Pedaling proves what holds when the feet are at rest, and this says that they do come to rest.
+tested claim perform.running or (@step is none and @playing is none)
 
 pub fn move_pedal(note: Note) {
   if @target.setting.note(note.letter) == note { return }
 
   // A glissando can go on through the change, but nothing else that needs the feet can.
   if @step is not none or @playing is not none { stop() }
-  @change = none
-  instrument.mark([])
-  instrument.set_pedals(instrument.setting.moved_to(note))
+  instrument.set_pedals(instrument.feet.moved_by_hand(note))
 }
 
 pub fn ask_for(chord: Chord) { change_to(tuning.for_chord(chord, instrument.setting)) }
@@ -73,11 +69,7 @@ fn stop() {
   finish_footwork()
 }
 
-// The page names the chord before the feet reach it, so they're never left halfway there.
-fn finish_footwork() {
-  @step = none
-  instrument.set_pedals(@target.setting)
-}
+fn finish_footwork() { instrument.set_pedals(instrument.feet.finished()) }
 
 fn play_through(cards: [Card]) {
   for place, card in cards {
@@ -98,17 +90,16 @@ fn demonstrate(wanted: Change, direction: Direction) {
 }
 
 fn work_pedals(wanted: Change) {
-  @change = wanted
-  instrument.set_pedals(wanted.from)
-  instrument.mark(wanted.to.to_muffle())
+  instrument.set_pedals(pedaling.begun(wanted))
+  instrument.set_muffling(true)
   for next in footwork.steps(wanted.from, wanted.to.setting) {
-    @step = next
+    instrument.set_pedals(instrument.feet.reaching_for(next))
     await sleep(time_to_reach_pedal)
-    instrument.set_pedals(next.taken_from(instrument.setting))
+    instrument.set_pedals(instrument.feet.pushed())
     await sleep(time_to_push_pedal)
   }
 
-  @step = none
+  finish_footwork()
 }
 
 // The hand leans on its first strings, and then gathers speed and weight.

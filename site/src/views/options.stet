@@ -1,9 +1,10 @@
 // Every setting that the search found for a chord, for someone who'd like another.
 import widgets/dialog
 import ./diagram { Diagram }
+import ../rules/pedaling { Change }
 import ../rules/pedals { Setting }
 import ../rules/tuning { Tuning }
-import ../state/player { Change }
+import ../state/player
 
 pub view Options(change: Change, on.close) {
   <dialog.Dialog class="options" aria-labelledby="options-title" on.close={on.close()}>

@@ -3,7 +3,8 @@ import icons { Icon }
 import ./options { Options }
 import ./pedalboard { Pedalboard }
 import ./verdict { Verdict }
-import ../state/player { Change }
+import ../rules/pedaling { Change }
+import ../state/player
 import ../state/sketchbook
 
 pub view PedalPanel() {

@@ -1,7 +1,8 @@
 // Says what the harp is tuned to, and how well that fits the chord.
 import ./diagram { Diagram }
+import ../rules/pedaling { Change }
 import ../state/instrument
-import ../state/player { Change }
+import ../state/player
 
 pub view Verdict() {
   <header>
