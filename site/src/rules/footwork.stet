@@ -18,9 +18,11 @@ pub fn steps(from: Setting, to: Setting) -> List<Step> {
   claim reached_by(result, from) == to
   claim result.sum(move_count) == from.moves_to(to)
   claim every step in result { keeps_to_sides(step) }
+  claim terminates
 
   var found = List<Step>(), now = from
   while now != to {
+    decreases now.moves_to(to)
     invariant reached_by(found, from) == now
     invariant found.sum(move_count) + now.moves_to(to) == from.moves_to(to)
 

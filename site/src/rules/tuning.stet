@@ -159,6 +159,11 @@ pub spec fn Tuning.suits_its_chord(self) -> Bool {
   is_option(@setting, asked, @setting)
 }
 
+// No tuning that the search gives is ever taken for a damaged one.
+pub proof fn options_suit_their_chord(setting: Setting, chord: Chord, from: Setting) {
+  claim if is_option(setting, chord, from) { Tuning { setting, chord }.suits_its_chord() }
+}
+
 // A damaged card may muffle strings that a pedal could save, and the page would then say falsely
 // that no setting fits. So it keeps its pedals, and loses its chord.
 pub fn Tuning.mended(self) -> Tuning {
