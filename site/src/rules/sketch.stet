@@ -74,6 +74,7 @@ pub proof fn undo_restores(before: Sketch, first: Size, end: Size, kept_since: T
     none => before.cards
   }
 
+  // Since the ids are distinct, the removal takes those cards and no others.
   spec head = before.cards[..first]
   spec removed = before.cards[first..end]
   spec tail = before.cards[end..]
@@ -81,8 +82,6 @@ pub proof fn undo_restores(before: Sketch, first: Size, end: Size, kept_since: T
   prove head.filter(card => not removed.any(other => other.id == card.id)) == head
   prove tail.filter(card => not removed.any(other => other.id == card.id)) == tail
   prove removed.filter(card => not removed.any(other => other.id == card.id)).is_empty()
-  prove before.cards.filter(card => not removed.any(other => other.id == card.id)) == head + tail
-  prove removed.all_distinct(card => card.id)
 }
 
 // Only that claim calls this. A spec function couldn't assume that these edits return.

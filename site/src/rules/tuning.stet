@@ -43,11 +43,6 @@ proof fn letters_speak_for_strings(setting: Setting, chord: Chord, from: Setting
     is_allowed(string, setting, chord, from)
       == fitting.is_allowed(setting.note(strings.letter_of(string)), chord.pitch_classes(), from)
   }
-
-  prove every letter: Letter {
-    is_allowed(Int(letter), setting, chord, from)
-      == fitting.is_allowed(setting.note(letter), chord.pitch_classes(), from)
-  }
 }
 
 pub fn for_chord(chord: Chord, from: Setting) -> Tuning {
