@@ -38,7 +38,9 @@ pub fn set_muffling(is_on: Bool) {
 
 pub fn pluck(string: StringNumber, strength: F64, delay: F64 = 0.0) {
   claim before Speaker.pluck(sounded, pitch, _, _) {
-    pitch == strings.pitch(sounded, @setting) and not is_muffled(strings.letter_of(sounded))
+    sounded == string
+      and pitch == strings.pitch(string, @feet.setting)
+      and not (@is_muffling and @marked.has(strings.letter_of(string)))
   }
 
   if is_muffled(strings.letter_of(string)) { return }
