@@ -5,10 +5,10 @@ finds the pedals that make a whole glissando that chord, and shows each foot wha
 
 It's written in Stet, whose pages are experimental. It has been tried only in Chromium.
 
-    stet run --watch    # serves the page, and prints its address
-    stet test           # needs Node 22.15 or later, and Chromium
+    stet run --watch      # serves the page, and prints its address
+    stet test --scripts   # needs Node 22.15 or later, and Chromium
     stet prove
-    stet release        # writes the site to site/dist
+    stet release          # writes the site to site/dist
 
 ## How to play
 
@@ -22,40 +22,73 @@ It's written in Stet, whose pages are experimental. It has been tried only in Ch
 
 ## The rules
 
-These are **proved**, for every set of notes and every starting position of the pedals.
+### Proved
+
+These hold for every chord, every starting position of the pedals and every sketch.
 
 - A pedal shifts every string of its letter by the same whole number of semitones, and no other string.
+- A change counts one move for each pedal that has to go to another notch.
 - The search always has an answer. If any setting puts every string in the chord, the chosen one
-  does, and no such setting takes fewer pedal moves.
+  does, and no such setting takes fewer pedal moves. Ties go to the setting that leaves out fewer of
+  the chord's notes, and then to the one that passes fewer notches.
 - The strings to muffle are exactly those outside the chord. The search leaves a letter to be muffled
   only if no setting could bring it in, and doesn't move that pedal.
 - The quick check behind "needs muffling" agrees with the search.
+- The notes that a setting is said to lack are exactly those of the chord that no string sounds.
+- A chord's list of settings has just those that fit, or else those that muffle only what they must
+  and leave those pedals alone, with the best first. A fuller setting is offered just when one of them
+  lacks fewer notes, and it's the nearest of the fullest.
 - Three pedals are on the left, and four on the right. The footwork keeps each foot to its own side,
-  wastes no move, and ends at the chosen setting.
+  wastes no move, and always ends, at the chosen setting.
+- Whenever the feet are at rest, the pedals are at the tuning that the page names, and the marked
+  strings are exactly those outside its chord. Pedals that were set by hand get a chord's name only
+  if they sound exactly its notes.
+- The speaker is only ever asked to pluck a string at its pedal's pitch, and never a muffled one.
+- No two cards share an id. Keeping, reordering and removing a card lose no other.
+- Undo gives back the sketch as it was, with a tuning that was kept in between still at its end.
+  Whatever else was done meanwhile, the removed tunings come back, and no other card is lost.
+- If a saved sketch can be read at all, every card keeps its place and its pedals.
 
-The rest is **only tested**. That includes each chord's notes, the strings' absolute pitches, the
-count of moves that the proofs go by, ties, typed names, which strings a pointer touches, the sketch,
-and that the page shows and plays what the rules worked out. Tests check the synthesized samples, and
-the pitches that the page asks for. What comes out of Web Audio has no test. Its pitch and level were
-measured by hand, as was the prompt to tap on a touch screen, but nobody has judged it by ear.
+### Where the proofs stop
+
+- They take each chord's notes as given, and assume that working them out doesn't panic. A test
+  covers that for all 28 kinds on all 21 roots.
+- They're about calls that return. Only the search is proved not to panic.
+- None says what a view draws, what a control asks for, or what the speaker does with a request.
+- The rule about plucking relies on Stet's experimental model of a page.
+
+### Only tested
+
+- **The sound.** site/test/sound.mjs plays the built page in Chromium, renders its Web Audio graph
+  offline, and measures the samples. A string sounds at its pedal's pitch, bends while it rings, and
+  stops when it's damped. A faster sweep is louder, and a wild one doesn't clip. The audio clock and
+  the browser's holding back of sound are stand-ins there, and nobody has judged it by ear.
+- **That the page shows what the rules worked out.** Through random and interrupted use, tests read
+  the chord's notes, the pedals, the diagram and the marks off the page, and expect them to agree.
+- **That the feet follow the steps shown, and do come to rest.** The second is a `tested claim`, which
+  is checked after each event in the page tests.
+- Saving the sketch, opening a damaged one, and sharing it between tabs.
+- The strings' absolute pitches, typed names, and which strings a pointer touches.
 
 ## Where the brief was silent
 
 - **A fit may leave a note out.** A setting fits if every string belongs, so the nearest one can lack
   a note of the chord, even its root. The page says so, and offers a fuller setting if there is one.
-- A move takes one pedal to another notch, so flat to sharp is one move. Ties go to the setting that
-  sounds more of the chord, and then to the one that passes fewer notches.
+- A move takes one pedal to another notch, so flat to sharp is one move. Ties go as above.
 - Marked strings are silent, unless you switch that off. Moving a pedal by hand lifts the marks.
 - The pedals reach all 47 strings, though on many real harps they miss the lowest two and the highest.
 - A ringing string bends when its pedal moves. Footwork that's interrupted is finished at once,
   except that a new chord starts from wherever the feet have got to.
 - A card in the sketch keeps its exact pedals, and doesn't search again. The sketch is saved in the
-  browser, and starts with a sample.
+  browser, and starts with a sample. Undo puts a card back at the position that it had.
+- A damaged sketch is mended as it's opened. Bad ids are replaced, and a card loses its chord if it
+  would muffle a string that a pedal could bring in. A sketch that can't be read at all gives way to
+  the sample, and at the next save its text is set aside under the key "sketch.unread".
 
 ## The code
 
-In site/src, rules/ has the music and the claims, with no vars or views. sound/ makes the sound,
-state/ has what changes, and views/ draws it.
+In site/src, rules/ has the music and most of the claims, with no vars or views. sound/ makes the
+sound, state/ has what changes, and views/ draws it.
 
 The page uses Stet's look, icons, tabs, combobox, dialog, toasts, tooltips, shortcuts and
 extra/sortable. Of the shortcuts, it leaves out the command palette and lists only three keys in the
