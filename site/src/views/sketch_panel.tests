@@ -1,4 +1,4 @@
-import test_tabs { BrowserTab, css, wait }
+import test_tabs { BrowserTab, css, in_row, wait }
 import ../playing { Silent, ask, heard, kept, marked, open_harp, pedals_shown, tuning_name }
 import ../sound/speaker { Speaker }
 
@@ -95,4 +95,19 @@ test "a card draws its own pedals, and a click sets them" {
   tab.click(css(".kept", showing: "Cdim7"))
   wait(1500ms)
   expect pedals_shown(tab) == "D♯ C♮ B♯ E♭ F♯ G♭ A♮"
+}
+
+fn undo(tab: BrowserTab, notice: Str) {
+  notices = tab.texts(css("[data-kind]"))
+  place = notices.find_where(shown => shown.contains(notice)) else panic("no toast says that")
+  tab.press_in(css("[data-kind]:nth-of-type({place + 1}) button", text: "Undo"), "enter")
+}
+
+test "two removals can be undone oldest first" {
+  tab = open_harp()
+  tab.click("Remove E♭m7")
+  tab.click("Remove Cdim7")
+  undo(tab, "E♭m7 removed")
+  undo(tab, "Cdim7 removed")
+  expect kept(tab) == "G♭maj7, E♭m7, Cdim7, D♭6/9"
 }
