@@ -1,3 +1,4 @@
+import random
 import test_tabs { BrowserTab, css, in_row, wait }
 import ../playing { Silent, ask, heard, kept, marked, open_harp, pedals_shown, tuning_name }
 import ../sound/speaker { Speaker }
@@ -110,4 +111,30 @@ test "two removals can be undone oldest first" {
   undo(tab, "E♭m7 removed")
   undo(tab, "Cdim7 removed")
   expect kept(tab) == "G♭maj7, E♭m7, Cdim7, D♭6/9"
+}
+
+test "however removals and undos are mixed, the cards that are there stay in their order" {
+  set_time_limit(2m)
+  var dice = random.new(each(0..4))
+  tab = open_harp()
+  names = tab.texts(css(".kept .name"))
+
+  // Each removal that can still be undone has its notice here, with the names of its cards.
+  var pending = List<(Text, List<Text>)>()
+  for _ in 0..16 {
+    shown = tab.texts(css(".kept .name"))
+    if shown.is_empty() or (not pending.is_empty() and dice.below(2) == 0) {
+      undo(tab, pending.remove(dice.below(pending.size)).0)
+    } else if dice.below(4) == 0 and not pending.any(removal => removal.0 == "Sketch cleared") {
+      tab.press_in("Clear", "enter")
+      pending.push(("Sketch cleared", shown))
+    } else {
+      name = shown[dice.below(shown.size)]
+      tab.press_in("Remove {name}", "enter")
+      pending.push(("{name} removed", [name]))
+    }
+
+    expect kept(tab)
+      == names.filter(name => not pending.any(removal => removal.1.has(name))).join(", ")
+  }
 }
