@@ -41,59 +41,158 @@ pub fn Sketch.remove(edit self, removed: [Card]) {
   @cards.retain(card => not removed.any(other => other.id == card.id))
 }
 
-// Undoes a removal, and keeps whatever else has been done since.
-pub fn Sketch.put_back(edit self, removed: [Card], place: Size) {
-  spec gap = min(place, old @cards.size)
-  spec are_gone = every card in removed {
-    every other in old @cards { other.id != card.id }
-  }
+// This stays true until a card is moved, or the storage is wiped and the ids begin again.
+spec fn follow(cards: [Card], order: [Card]) -> Bool {
+  cards == order.filter(card => cards.has(card)) and order.all_distinct(card => card.id)
+}
 
-  claim if are_gone and removed.all_distinct(card => card.id) {
-    @cards == (old @cards)[..gap] + removed + (old @cards)[gap..]
+spec fn with_new_cards(order: [Card], cards: [Card]) -> [Card] {
+  order + cards.filter(card => not order.has(card))
+}
+
+// The cards as they'd stand if every removal were undone. `last_order` is the last such answer.
+pub fn Sketch.full_order(self, last_order: [Card]) -> List<Card> {
+  spec order = with_new_cards(last_order, @cards)
+  claim if follow(@cards, order) { result == order }
+  claim if last_order.is_empty() { result == @cards }
+
+  prove if last_order.is_empty() { order == @cards }
+  prove @cards.filter(card => @cards.has(card)) == @cards
+  var whole = self
+  whole.put_back(last_order, last_order)
+  prove order.filter(card => @cards.has(card) or last_order.has(card)) == order
+  whole.cards
+}
+
+// Undoes a removal, and keeps whatever else has been done since. `last_order` is from `full_order`.
+pub fn Sketch.put_back(edit self, removed: [Card], last_order: [Card]) {
+  spec whole = with_new_cards(last_order, old @cards)
+  spec is_undisturbed = follow(old @cards, whole) and removed.all(card => whole.has(card))
+
+  // So it doesn't matter which removal is undone first.
+  claim if is_undisturbed {
+    @cards == whole.filter(card => (old @cards).has(card) or removed.has(card))
   }
 
   // No tuning is lost, even if the browser's storage was wiped meanwhile and the ids began again.
   claim every card in old @cards { @cards.has(card) }
   claim every card in removed { @cards.any(other => other.tuning == card.tuning) }
 
-  start = min(place, @cards.size)
-  for card in reverse removed {
-    if @cards.has(card) { continue }
-    id = if @cards.any(other => other.id == card.id) { @next_id } else { card.id }
-    @cards.insert(start, Card { ..card, id })
-    @next_id = max(@next_id, id + 1)
+  order = last_order + @cards.filter(card => not last_order.has(card))
+  for at in reverse 0..removed.size {
+    invariant if is_undisturbed {
+      follow(@cards, order) and every other in order {
+        @cards.has(other) == ((old @cards).has(other) or removed[at..].has(other))
+      }
+    }
+
+    invariant every other in old @cards { @cards.has(other) }
+    invariant every i in at..removed.size { @cards.any(other => other.tuning == removed[i].tuning) }
+
+    @put_one_back(removed[at], order)
+  }
+
+  proof if is_undisturbed {
+    filter_same(
+      order,
+      card => @cards.has(card),
+      card => (old @cards).has(card) or removed.has(card),
+    )
+  }
+}
+
+fn Sketch.put_one_back(edit self, card: Card, order: [Card]) {
+  claim if follow(old @cards, order) and order.has(card) {
+    follow(@cards, order) and every other in order {
+      @cards.has(other) == ((old @cards).has(other) or other == card)
+    }
+  }
+
+  claim every other in old @cards { @cards.has(other) }
+  claim @cards.any(other => other.tuning == card.tuning)
+
+  if @cards.has(card) { return }
+  rank = order.find(card) else order.size
+  place = order[..rank].count(earlier => @cards.has(earlier))
+  id = if @cards.any(other => other.id == card.id) { @next_id } else { card.id }
+  spec before = @cards
+  @cards.insert(place, Card { ..card, id })
+  @next_id = max(@next_id, id + 1)
+  proof if follow(before, order) and order.has(card) {
+    prove id == card.id
+    fills_its_gap(before, @cards, order, rank)
+  }
+}
+
+proof fn fills_its_gap(before: [Card], after: [Card], order: [Card], rank: Size) {
+  require follow(before, order) and rank < order.size and not before.has(order[rank])
+
+  spec place = order[..rank].count(earlier => before.has(earlier))
+  claim place <= before.size
+  claim if after == before[..place] + [order[rank]] + before[place..] { follow(after, order) }
+
+  spec head = order[..rank]
+  spec tail = order[rank + 1..]
+  prove order == head + [order[rank]] + tail
+  prove before == head.filter(card => before.has(card)) + tail.filter(card => before.has(card))
+  prove place == head.filter(card => before.has(card)).size
+  if after == before[..place] + [order[rank]] + before[place..] {
+    filter_same(head, card => before.has(card), card => after.has(card))
+    filter_same(tail, card => before.has(card), card => after.has(card))
+    prove order.filter(card => after.has(card))
+      == head.filter(card => after.has(card)) + [order[rank]] + tail.filter(card => after.has(card))
   }
 }
 
 // The page removes one card or all of them. Undoing that gives just the cards that there would have
-// been without it, even if a tuning was kept in between.
-pub proof fn undo_restores(before: Sketch, first: Size, end: Size, kept_since: Tuning?) {
+// been without it, even if a tuning was kept in between. This function is only here for its claim.
+pub fn undo_restores(before: Sketch, first: Size, end: Size, kept_since: Tuning?) -> List<Card> {
   require first <= end <= before.cards.size
-  claim removed_and_undone(before, first, end, kept_since) == match kept_since {
-    some(kept) => before.cards + [Card { id: before.next_id, tuning: kept }]
-    none => before.cards
+  spec added = match kept_since {
+    some(kept) => [Card { id: before.next_id, tuning: kept }]
+    none => []
   }
+
+  claim result == before.cards + added
+
+  order = before.full_order([])
+  removed = before.cards[first..end]
+  var edited = before
+  edited.remove(removed)
 
   // Since the ids are distinct, the removal takes those cards and no others.
   spec head = before.cards[..first]
-  spec removed = before.cards[first..end]
   spec tail = before.cards[end..]
   prove before.cards == head + removed + tail
   prove head.filter(card => not removed.any(other => other.id == card.id)) == head
   prove tail.filter(card => not removed.any(other => other.id == card.id)) == tail
   prove removed.filter(card => not removed.any(other => other.id == card.id)).is_empty()
+  prove edited.cards == head + tail
+
+  if kept_since is some(kept) { edited.add(kept) }
+
+  // The cards that are left follow the full order, so `put_back` fills their gap.
+  spec left = edited.cards
+  prove left == head + tail + added
+  prove (head + tail).filter(card => not order.has(card)).is_empty()
+  prove added.filter(card => not order.has(card)) == added
+  prove left.filter(card => not order.has(card)) == added
+  proof leaves_a_gap(head, removed, tail + added, left, with_new_cards(order, edited.cards))
+
+  edited.put_back(removed, order)
+  edited.cards
 }
 
-// Only that claim calls this. A spec function couldn't assume that these edits return.
-fn removed_and_undone(before: Sketch, first: Size, end: Size, kept_since: Tuning?) -> List<Card> {
-  require first <= end <= before.cards.size
+proof fn leaves_a_gap(head: [Card], removed: [Card], tail: [Card], left: [Card], whole: [Card]) {
+  require whole == head + removed + tail and left == head + tail
+  require whole.all_distinct(card => card.id)
+  claim follow(left, whole)
+  claim whole.filter(card => left.has(card) or removed.has(card)) == whole
 
-  removed = before.cards[first..end]
-  var edited = before
-  edited.remove(removed)
-  if kept_since is some(kept) { edited.add(kept) }
-  edited.put_back(removed, first)
-  edited.cards
+  filter_all(head, card => left.has(card))
+  filter_none(removed, card => left.has(card))
+  filter_all(tail, card => left.has(card))
+  filter_all(whole, card => left.has(card) or removed.has(card))
 }
 
 // The pedal moves from the card before this one. It's none for the first.

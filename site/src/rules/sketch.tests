@@ -14,13 +14,14 @@ test "a sketch that the page saved needs no mending" {
 test "an Undo after the storage was wiped loses no card, and repeats no id" {
   removed = Card { id: 4, tuning: Tuning { setting: setting("F♯") } }
   added = Tuning { setting: setting("B♭") }
+  order = sample().cards + [removed]
   var wiped = sample().mended()
   if each(true, false) {
-    wiped.put_back([removed], 4)
+    wiped.put_back([removed], order)
     wiped.add(added)
   } else {
     wiped.add(added)
-    wiped.put_back([removed], 4)
+    wiped.put_back([removed], order)
   }
 
   expect wiped.cards[4..].map(card => card.tuning) == [removed.tuning, added]
@@ -29,6 +30,15 @@ test "an Undo after the storage was wiped loses no card, and repeats no id" {
 
 test "an Undo doesn't repeat a card that's already back" {
   var wiped = sample().mended()
-  wiped.put_back(sample().cards, 0)
+  wiped.put_back(sample().cards, sample().cards)
   expect wiped == sample().mended()
+}
+
+test "an Undo keeps a move that was made since the removal" {
+  var edited = sample().mended()
+  order = edited.full_order([])
+  edited.remove([order[1]])
+  edited.cards.swap(0, 2)
+  edited.put_back([order[1]], order)
+  expect edited.cards.map(card => card.id) == [3, 1, 2, 0]
 }

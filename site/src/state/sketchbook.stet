@@ -9,6 +9,9 @@ live saved = storage.slot("sketch", sketch.sample(), on.outside_change: player.s
 
 pub live current = @saved.value.mended()
 
+// This has the removed cards too, so that each goes back to its place, whichever is undone first.
+var full_order: List<Card> = []
+
 pub fn keep() {
   kept = player.target
   @saved.change(stored => stored.as_sketch(it => it.add(kept)))
@@ -26,11 +29,11 @@ pub fn reorder(move: sortable.Move<Int>) {
 pub action remove(cards: List<Card>, notice: Text) {
   overlap if running
 
-  ids = cards.map(card => card.id)
-  place = @current.cards.find_where(card => ids.has(card.id)) else return
+  @full_order = @current.full_order(@full_order)
   player.stop_sketch()
   @saved.change(stored => stored.as_sketch(it => it.remove(cards)))
   if await toasts.show_with_button(notice, "Undo") {
-    @saved.change(stored => stored.as_sketch(it => it.put_back(cards, place)))
+    order = @full_order
+    @saved.change(stored => stored.as_sketch(it => it.put_back(cards, order)))
   }
 }
