@@ -138,3 +138,12 @@ test "however removals and undos are mixed, the cards that are there stay in the
       == names.filter(name => not pending.any(removal => removal.1.has(name))).join(", ")
   }
 }
+
+test "a sketch doesn't play on past a card that Undo has brought back" {
+  tab = open_harp()
+  tab.click("Remove E♭m7")
+  tab.press_in("Play", "enter")
+  tab.click("Undo")
+  wait(4s)
+  expect tuning_name(tab) == "G♭maj7" and tab.is_visible("Play")
+}
