@@ -147,3 +147,23 @@ test "a sketch doesn't play on past a card that Undo has brought back" {
   wait(4s)
   expect tuning_name(tab) == "G♭maj7" and tab.is_visible("Play")
 }
+
+type Edit = keep | remove | clear | move | undo | change_elsewhere
+
+test "whatever changes the cards, the sketch that was playing stops" {
+  tab = open_harp()
+  tab.click("Remove E♭m7")
+  tab.press_in("Play", "enter")
+  before = kept(tab)
+  expect tab.is_visible("Stop")
+  match each(Edit.all) {
+    :keep => tab.press_in("Keep in sketch", "enter")
+    :remove => tab.press_in("Remove Cdim7", "enter")
+    :clear => tab.press_in("Clear", "enter")
+    :move => for key in ["space", "right", "space"] { tab.press_in("Move G♭maj7", key) }
+    :undo => undo(tab, "E♭m7 removed")
+    :change_elsewhere => tab.store(:local, "sketch", none)
+  }
+
+  expect kept(tab) != before and tab.is_visible("Play")
+}
