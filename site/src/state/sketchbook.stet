@@ -3,7 +3,7 @@ import storage
 import extra/sortable
 import widgets/toasts
 import ./player
-import ../rules/sketch { Card }
+import ../rules/sketch { Card, Sketch }
 
 live saved = storage.slot("sketch", sketch.sample(), on.outside_change: player.stop_sketch())
 
@@ -14,26 +14,28 @@ var full_order: List<Card> = []
 
 pub fn keep() {
   kept = player.target
-  @saved.change(stored => stored.as_sketch(it => it.add(kept)))
+  change_sketch(it => it.add(kept))
 }
 
 pub fn recall(place: Int) {
   if @current.cards.get(place) is some(card) { player.change_to(card.tuning) }
 }
 
-pub fn reorder(move: sortable.Move<Int>) {
-  player.stop_sketch()
-  @saved.change(stored => stored.as_sketch(it => it.reorder(move)))
-}
+pub fn reorder(move: sortable.Move<Int>) { change_sketch(it => it.reorder(move)) }
 
 pub action remove(cards: List<Card>, notice: Text) {
   overlap if running
 
   @full_order = @current.full_order(@full_order)
-  player.stop_sketch()
-  @saved.change(stored => stored.as_sketch(it => it.remove(cards)))
+  change_sketch(it => it.remove(cards))
   if await toasts.show_with_button(notice, "Undo") {
     order = @full_order
-    @saved.change(stored => stored.as_sketch(it => it.put_back(cards, order)))
+    change_sketch(it => it.put_back(cards, order))
   }
+}
+
+fn change_sketch(change: pure fn(edit Sketch)) {
+  // A sketch that played on wouldn't be the one on the screen.
+  player.stop_sketch()
+  @saved.change(stored => stored.as_sketch(change))
 }
