@@ -6,6 +6,7 @@ import { mkdtemp, readFile, rm } from "node:fs/promises"
 import { createServer } from "node:http"
 import { tmpdir } from "node:os"
 import { delimiter, join } from "node:path"
+import { setTimeout as sleep } from "node:timers/promises"
 
 function findChromium() {
   const names = ["chrome-headless-shell", "chromium", "chromium-browser", "google-chrome"]
@@ -45,10 +46,7 @@ function connect(chromium) {
   })
 }
 
-export async function startBrowser(site) {
-  const program = findChromium()
-  const server = await serve(site)
-  const profile = await mkdtemp(join(tmpdir(), "harp-"))
+function launch(program, profile) {
   const flags = ["--headless", "--remote-debugging-pipe", "--disable-background-networking"]
 
   // This is the same switch that Stet's own page tests go by.
@@ -60,9 +58,28 @@ export async function startBrowser(site) {
   const complain = () => { throw new Error("Chromium ended before the tests did.") }
   chromium.on("exit", complain)
 
+  function endBy(ending) {
+    chromium.off("exit", complain)
+    return Promise.all([once(chromium, "exit"), ending()])
+  }
+
+  return {
+    call,
+    close: () => endBy(() => call("Browser.close")),
+    kill: () => endBy(() => chromium.kill("SIGKILL")),
+  }
+}
+
+export async function startBrowser(site) {
+  const program = findChromium()
+  const server = await serve(site)
+  const profile = await mkdtemp(join(tmpdir(), "harp-"))
+  let chromium = launch(program, profile)
+
   return {
     // `prepare` runs in the tab before the page's own script does.
-    async openTab(prepare) {
+    async openTab(prepare = () => {}) {
+      const { call } = chromium
       const { targetId } = await call("Target.createTarget", { url: "about:blank" })
       const { sessionId } = await call("Target.attachToTarget", { targetId, flatten: true })
       const send = (method, params) => call(method, params, sessionId)
@@ -83,12 +100,26 @@ export async function startBrowser(site) {
         return result.value
       }
 
-      return { send, run, close: () => call("Target.closeTarget", { targetId }) }
+      async function waitUntil(code, ...values) {
+        const deadline = Date.now() + 60_000
+        while (!await run(code, ...values)) {
+          if (Date.now() > deadline) throw new Error(`This never came true: ${code} ${values}`)
+          await sleep(50)
+        }
+      }
+
+      const waitToSee = words => waitUntil(words => document.body?.innerText.includes(words), words)
+      await waitToSee("Seven Pedal Harp")
+      return { send, run, waitUntil, waitToSee, close: () => call("Target.closeTarget", { targetId }) }
+    },
+
+    async crashAndRestart() {
+      await chromium.kill()
+      chromium = launch(program, profile)
     },
 
     async stop() {
-      chromium.off("exit", complain)
-      await Promise.all([once(chromium, "exit"), call("Browser.close")])
+      await chromium.close()
       server.close()
       await rm(profile, { recursive: true, force: true, maxRetries: 10 })
     },

@@ -1,6 +1,4 @@
 // Plays the page with a real pointer and keys, and records what would reach the loudspeakers.
-import assert from "node:assert/strict"
-import { setTimeout as sleep } from "node:timers/promises"
 
 // This runs in the page. The nodes are all Chromium's own, but the audio clock moves only when the
 // test says, so a recording is the same on a slow machine.
@@ -81,17 +79,10 @@ export async function record(browser, play, tapeSeconds = 8) {
     holdSoundBack: isHeld => tab.run(isHeld => { window.holdsSoundBack = isHeld }, isHeld),
     wait: seconds => tab.run(seconds => recorder.advance(seconds), seconds),
     async listen(seconds) { spans.push(await harp.wait(seconds)) },
-    async waitToSee(words) {
-      const deadline = Date.now() + 60_000
-      while (!await tab.run(words => document.body?.innerText.includes(words), words)) {
-        assert(Date.now() < deadline, `The page never said "${words}".`)
-        await sleep(50)
-      }
-    },
+    waitToSee: tab.waitToSee,
   }
 
   try {
-    await harp.waitToSee("Seven Pedal Harp")
     await tab.run(seconds => { window.tapeSeconds = seconds }, tapeSeconds)
     await play(harp)
     return await tab.run(spans => recorder.finish(spans), spans)
