@@ -33,7 +33,7 @@ fn carry_out(tab: BrowserTab, deed: Deed) {
     :play_or_stop => tab.click(css(".play"))
     :edit_the_sketch => {
       tab.click("Keep in sketch")
-      tab.store(:local, "sketch", none)
+      tab.store(:unsent, "sketch", none)
     }
   }
 }

@@ -5,7 +5,12 @@ import widgets/toasts
 import ./player
 import ../rules/sketch { Card, Sketch }
 
-live saved = storage.slot("sketch", sketch.sample(), on.outside_change: player.stop_sketch())
+// Earlier releases saved the sketch here, so this stands in until the first change.
+live earlier = storage.slot("sketch", sketch.sample())
+
+// Only this area outlasts a crash of the browser.
+live saved =
+  storage.slot("sketch", @earlier.value, area: :unsent, on.outside_change: player.stop_sketch())
 
 pub live current = @saved.value.mended()
 

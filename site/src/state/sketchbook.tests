@@ -1,4 +1,4 @@
-import test_tabs { BrowserTab, css, open_blank_tab, wait }
+import test_tabs { BrowserTab, TabStorageArea, css, wait }
 import ../playing { Silent, kept, marked, open_harp, pedals_shown, tuning_name, verdict }
 import ../sound/speaker { Speaker }
 
@@ -23,10 +23,10 @@ fn saved_card(id: Int, f_pedal: Str, kind: Str = "") -> Text {
   `{"id":` + "{id}" + `,"tuning":{"setting":{"notches":` + notches + `},"chord":` + chord + "}}"
 }
 
-fn open_with(text: Str) -> BrowserTab {
-  tab = open_blank_tab()
-  tab.store(:local, "sketch", text)
-  tab.visit("/")
+fn open_with(text: Str, area: TabStorageArea = :unsent) -> BrowserTab {
+  tab = open_harp()
+  tab.store(area, "sketch", text)
+  tab.reload()
   tab.set_frame_rate(2)
   tab
 }
@@ -42,10 +42,10 @@ test "a sketch that can't be read gives way to the sample, and its text is set a
   )
 
   tab = open_with(damaged)
-  expect kept(tab) == sample_names and tab.stored(:local, "sketch") == damaged
+  expect kept(tab) == sample_names and tab.stored(:unsent, "sketch") == damaged
   tab.click("Keep in sketch")
   expect kept(tab) == "{sample_names}, C major scale"
-  expect tab.stored(:local, "sketch.unread") == damaged
+  expect tab.stored(:unsent, "sketch.unread") == damaged
 }
 
 test "a sketch with damaged ids keeps its cards, and each one answers for itself" {
@@ -77,8 +77,20 @@ test "a card whose pedals don't suit its chord keeps the pedals, and loses the n
 test "damage that comes while the page is open is mended too" {
   tab = open_harp()
   tab.click("Play")
-  tab.store(:local, "sketch", saved_text([saved_card(3, "natural"), saved_card(3, "sharp")], 0))
+  tab.store(:unsent, "sketch", saved_text([saved_card(3, "natural"), saved_card(3, "sharp")], 0))
   expect tab.is_visible("Play")
   tab.click("Remove C major scale")
   expect kept(tab) == "G major scale"
+}
+
+test "a sketch that an earlier release saved is carried over, and its own copy is left alone" {
+  old_text = saved_text([saved_card(0, "sharp")], 1)
+  tab = open_with(old_text, area: :local)
+  expect kept(tab) == "G major scale"
+  tab.click("Keep in sketch")
+  tab.reload()
+  expect kept(tab) == "G major scale, C major scale"
+  tab.click("Clear")
+  tab.reload()
+  expect kept(tab) == "" and tab.stored(:local, "sketch") == old_text
 }

@@ -162,7 +162,7 @@ test "whatever changes the cards, the sketch that was playing stops" {
     :clear => tab.press_in("Clear", "enter")
     :move => for key in ["space", "right", "space"] { tab.press_in("Move G♭maj7", key) }
     :undo => undo(tab, "E♭m7 removed")
-    :change_elsewhere => tab.store(:local, "sketch", none)
+    :change_elsewhere => tab.store(:unsent, "sketch", none)
   }
 
   expect kept(tab) != before and tab.is_visible("Play")
