@@ -94,3 +94,11 @@ test "a sketch that an earlier release saved is carried over, and its own copy i
   tab.reload()
   expect kept(tab) == "" and tab.stored(:local, "sketch") == old_text
 }
+
+test "the page says so when the sketch that it shows isn't the one that was saved" {
+  notice = "Your saved sketch couldn't be read, so this one stands in for it."
+  tab = open_with("[]", area: each(TabStorageArea.unsent, TabStorageArea.local))
+  expect tab.is_visible(notice)
+  tab.click("Keep in sketch")
+  expect not tab.is_visible(notice)
+}
