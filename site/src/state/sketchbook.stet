@@ -13,6 +13,7 @@ live saved =
   storage.slot("sketch", @earlier.value, area: :unsent, on.outside_change: player.stop_sketch())
 
 pub live current = @saved.value.mended()
+pub live is_unreadable = @saved.is_unreadable or (@saved.found is none and @earlier.is_unreadable)
 
 // This has the removed cards too, so that each goes back to its place, whichever is undone first.
 var full_order: List<Card> = []

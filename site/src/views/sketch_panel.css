@@ -25,7 +25,7 @@ p { display: grid; place-items: center; min-height: 6.25rem; margin: 0; text-ali
 .kept:hover { color: var(--gold); }
 .name { font: 1.05rem/1.15 var(--font-heading); text-align: center; white-space: normal; }
 .moves { font-size: 0.72rem; color: var(--muted-foreground); text-align: center; white-space: normal; }
-.muffle { color: var(--felt); }
+.muffle, .unreadable { color: var(--felt); }
 .remove { display: grid; place-content: center; width: 1.5rem; height: 1.5rem; color: var(--muted-foreground); }
 .remove :global(svg) { width: 0.8rem; }
 .remove:hover { color: var(--felt); }

@@ -34,6 +34,11 @@ pub view SketchPanel() {
         }
       </button>
     </header>
+    if sketchbook.is_unreadable {
+      <div class="unreadable" role="alert">
+        "Your saved sketch couldn't be read, so this one stands in for it."
+      </div>
+    }
     if @cards.is_empty() {
       <p class="muted">"Find a sound that you like, and keep it here to build a progression."</p>
     } else {
