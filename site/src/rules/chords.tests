@@ -50,6 +50,10 @@ test "names can be typed in the usual ways" {
     == "B♭ major B major B♭m7♭5 Cmaj7 Cm7 Cmaj7 F♯dim7 Em7♭5 G7♭9 C major Dsus4"
 }
 
+test "a major chord that the page doesn't have isn't taken for a minor one" {
+  expect matching(each("CM11", "CM7b5")) == []
+}
+
 test "half a name offers its endings" {
   expect matching("Ebdi").map(found => found.label()) == ["E♭dim", "E♭dim7"]
 }
