@@ -54,6 +54,17 @@ test "a major chord that the page doesn't have isn't taken for a minor one" {
   expect matching(each("CM11", "CM7b5")) == []
 }
 
+test "a capital M offers only chords with a major third, unless it begins a word" {
+  for spelling in Kind.all.flat_map(spellings) {
+    ending = spelling.strip_prefix("m") else continue
+    if ["maj", "min", "mel"].any(word => spelling.starts_with(word)) {
+      expect matching("C{spelling.upper_ascii()}") == matching("C{spelling}")
+    } else {
+      expect matching("CM{ending}").all(offered => offered.pitch_classes().has(4))
+    }
+  }
+}
+
 test "half a name offers its endings" {
   expect matching("Ebdi").map(found => found.label()) == ["E♭dim", "E♭dim7"]
 }
