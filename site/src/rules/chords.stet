@@ -93,9 +93,10 @@ pub fn sounded_by(setting: Setting) -> List<Chord> {
 pub fn matching(typed: Str) -> List<Chord> {
   (root, rest) = read_root(typed.trim()) else return []
 
-  // Capitals don't matter, except that CM7 is major and Cm7 is minor.
-  is_major = rest is "M" | "M6" | "M7" | "M9"
-  suffix = if is_major { rest.replace("M", "maj") } else { rest.lower_ascii() }
+  // Capitals don't matter, except that an M means major if it doesn't begin a word, as in CM7.
+  lower = rest.lower_ascii()
+  is_major = rest.starts_with("M") and lower.first_bytes(2) is not "ma" | "me" | "mi"
+  suffix = if is_major { "maj{lower[1..]}" } else { lower }
 
   Kind.all
     .filter(kind => spellings(kind).any(spelling => spelling.starts_with(suffix)))
