@@ -62,3 +62,12 @@ test "the browser's own shortcuts move no pedal" {
   tab.press("ctrl+c")
   expect pedals_shown(tab) == "D♮ C♮ B♮ E♮ F♮ G♮ A♮"
 }
+
+test "the pedals' keys work while Shift holds a palm on the strings" {
+  tab = open_tab("/")
+  tab.key_down("shift")
+  point(tab, 388.0)
+  tab.pointer_down()
+  tab.press("q")
+  expect tab.count(css(".palm")) == 1 and pedals_shown(tab) == "D♭ C♮ B♮ E♮ F♮ G♮ A♮"
+}
