@@ -1,5 +1,6 @@
 #!/usr/bin/env node
 // Tries the built page against what a real browser does and a page test doesn't.
+import assert from "node:assert/strict"
 import { after, test } from "node:test"
 import { setTimeout as sleep } from "node:timers/promises"
 import { startBrowser } from "./support/chromium.mjs"
@@ -20,3 +21,37 @@ test("a kept tuning outlasts a crash of the browser", async () => {
   await reopened.waitUntil(() => document.querySelectorAll(".kept").length === 5)
   await reopened.close()
 })
+
+// What each keyboard types for the pedals' 21 keys, and then for the third card's and the sweep's.
+const keyboards = [
+  { name: "an American keyboard", types: "qazwsxedcrfvtgbyhnujm3." },
+  { name: "Caps Lock", types: "QAZWSXEDCRFVTGBYHNUJM3." },
+  { name: "Shift", types: "QAZWSXEDCRFVTGBYHNUJM#>", modifiers: 8 },
+  { name: "a Russian keyboard", types: "йфяцычувскамепинртгоь3ю" },
+  { name: "a Greek keyboard", types: ";αζςσχεδψρφωτγβυηνθξμ3." },
+]
+const places = [...[..."QAZWSXEDCRFVTGBYHNUJM"].map(letter => `Key${letter}`), "Digit3", "Period"]
+
+for (const { name, types, modifiers } of keyboards) {
+  test(`the keys play the harp with ${name}`, async () => {
+    const tab = await browser.openTab()
+    async function press(i) {
+      for (const type of ["keyDown", "keyUp"]) {
+        await tab.send("Input.dispatchKeyEvent", { type, key: types[i], code: places[i], modifiers })
+      }
+    }
+
+    for (let i = 0; i < 21; i++) {
+      await press(i)
+      const pedal = Math.floor(i / 3)
+      const shown = await tab.run(pedal => document.querySelectorAll(".tread")[pedal].innerText, pedal)
+      assert.equal(shown, "DCBEFGA"[pedal] + "♭♮♯"[i % 3])
+    }
+
+    await press(22)
+    await tab.waitUntil(() => document.querySelector(".ringing") !== null)
+    await press(21)
+    await tab.waitToSee("Every string belongs to Cdim7")
+    await tab.close()
+  })
+}
