@@ -37,12 +37,30 @@ const card_commands: List<Command<Action>> = List.filled_by(numbered_cards, plac
 var listener = shortcuts.Listener()
 
 pub fn press(event: KeyEvent) {
-  chosen = @listener.press(event, pedal_commands + hand_commands + card_commands) else return
+  commands = pedal_commands + hand_commands + card_commands
+  chosen = @listener.press(as_plain_key(event), commands) else return
   if event.repeat { return }
   match chosen {
     :pedal(note) => player.move_pedal(note)
     :sweep(direction) => player.perform(:glissando(direction))
     :damp_all => player.damp_all()
     :recall(place) => sketchbook.recall(place)
+  }
+}
+
+// Shift is the palm, so it mustn't change what a key does. Nor must a keyboard's alphabet, so a key
+// that types anything unexpected goes by its place on an American keyboard.
+fn as_plain_key(event: KeyEvent) -> KeyEvent {
+  typed = event.key.lower_ascii()
+  is_plain = typed.size == 1 and typed[0] is 'a'..='z' | '0'..='9' | ',' | '.'
+  key = if is_plain { typed } else { key_at(event.code) else return event }
+  KeyEvent { ..event, key, shift: false }
+}
+
+fn key_at(place: Str) -> Text? {
+  match place {
+    "Comma" => ","
+    "Period" => "."
+    else => (place.strip_prefix("Key") else try place.strip_prefix("Digit")).lower_ascii()
   }
 }
