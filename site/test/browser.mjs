@@ -55,3 +55,26 @@ for (const { name, types, modifiers } of keyboards) {
     await tab.close()
   })
 }
+
+test("on a touch screen, the first tap on a string turns the sound on", async () => {
+  const tab = await browser.openTab(() => {
+    window.AudioContext = class extends AudioContext {
+      constructor() {
+        super()
+        window.audio = this
+      }
+    }
+  })
+  await tab.send("Emulation.setTouchEmulationEnabled", { enabled: true })
+  const middleC = await tab.run(() => {
+    const { x, y, width, height } = document.querySelectorAll(".gut")[21].getBoundingClientRect()
+    return { x: x + width / 2, y: y + height / 2 }
+  })
+
+  // The browser allows sound only once the finger has lifted.
+  await tab.send("Input.dispatchTouchEvent", { type: "touchStart", touchPoints: [middleC] })
+  await tab.waitUntil(() => window.audio?.state === "suspended")
+  await tab.send("Input.dispatchTouchEvent", { type: "touchEnd", touchPoints: [] })
+  await tab.waitUntil(() => audio.state === "running")
+  await tab.close()
+})
