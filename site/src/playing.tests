@@ -9,6 +9,7 @@ pub Silent is Speaker {
   fn pluck(self, _string: StringNumber, _pitch: Int, _strength: F64, _delay: F64) {}
   fn retune(self, _string: StringNumber, _pitch: Int) {}
   fn damp(self, _string: StringNumber) {}
+  fn ask_for_sound(self) {}
 }
 
 // The pitches of all the notes so far.

@@ -11,6 +11,9 @@ pub port Speaker {
   pluck(string: StringNumber, pitch: Int, strength: F64, delay: F64)
   retune(string: StringNumber, pitch: Int)
   damp(string: StringNumber)
+
+  // Asks again for sound that the browser has held back.
+  ask_for_sound()
 }
 
 pub data WebAudio {}
@@ -23,6 +26,8 @@ pub WebAudio is Speaker {
   fn retune(self, string: StringNumber, pitch: Int) { bend_voice(string, pitch) }
 
   fn damp(self, string: StringNumber) { end_voice(string, 0.0) }
+
+  fn ask_for_sound(self) { wake() }
 }
 
 data Hall { context: AudioContext, stage: GainNode }
@@ -38,7 +43,7 @@ fn start_voice(string: StringNumber, pitch: Int, strength: F64, delay: F64) {
   Hall { context, stage } = @hall else return
   if context.state != :running {
     drop_waiting_voices()
-    wake(context)
+    wake()
     explain_silence(context)
   }
 
@@ -98,8 +103,10 @@ action explain_silence(context: AudioContext) {
   await sleep(5s)
 }
 
-action wake(context: AudioContext) {
+action wake() {
   overlap if running
+
+  context = @hall?.context else return
 
   // If the browser refuses, the next note asks again.
   await context.resume() catch _ {}

@@ -3,6 +3,7 @@ import ./instrument
 import ../rules/shape { Point }
 import ../rules/strings { StringNumber }
 import ../rules/touch { Finger }
+import ../sound/speaker { Speaker }
 
 const main_button = 0
 const tap_strength = 0.75
@@ -54,7 +55,12 @@ pub fn move(event: PointerEvent) {
   }
 }
 
-pub fn lift(event: PointerEvent) { _ = @down.swap_remove(event.id) }
+pub fn lift(event: PointerEvent) {
+  _ = @down.swap_remove(event.id)
+
+  // A touch screen allows sound only once a finger has lifted.
+  Speaker.ask_for_sound()
+}
 
 // A string can't sound while a palm lies on it.
 pub fn pluck(string: StringNumber, strength: F64, delay: F64 = 0.0) {
