@@ -72,3 +72,14 @@ test "the right button is a palm too" {
   tab.right_click(harp())
   expect ringing(tab) == "F G A B" and tab.count(css(".palm")) == 0
 }
+
+test "a quick wipe damps the short strings that only the palm's edge passes over" {
+  tab = open_tab("/")
+  sweep(tab, 664.0, 690.0)
+  expect ringing(tab) == "E F G"
+  tab.click("Palm")
+  tab.point_at(harp(), 560.0, 315.0)
+  tab.pointer_down()
+  tab.point_at(harp(), 780.0, 315.0)
+  expect ringing(tab) == ""
+}
