@@ -83,3 +83,31 @@ test "a quick wipe damps the short strings that only the palm's edge passes over
   tab.point_at(harp(), 780.0, 315.0)
   expect ringing(tab) == ""
 }
+
+test "in any direction, a quick wipe damps the same strings as a slow one" {
+  set_time_limit(2m)
+  (x, y, across, down) = each(
+    (650.0, 20.0, 0.0, 500.0),
+    (790.0, 150.0, -600.0, 0.0),
+    (200.0, 10.0, 400.0, 700.0),
+    (780.0, 420.0, -400.0, -400.0),
+  )
+
+  tab = open_tab("/")
+  tab.set_frame_rate(2)
+  left_ringing = [1, 20].map(moves => {
+    tab.click("Finger")
+    sweep(tab, 100.0, 720.0)
+    tab.click("Palm")
+    for move in 0..=moves {
+      part = F64(move) / F64(moves)
+      tab.point_at(harp(), x + part * across, y + part * down)
+      if move == 0 { tab.pointer_down() }
+    }
+
+    tab.pointer_up()
+    ringing(tab)
+  })
+
+  expect left_ringing[0] == left_ringing[1] and left_ringing[0].words().list().size < 47
+}
