@@ -48,6 +48,22 @@ pub fn is_under_palm(string: StringNumber, palm: Point) -> Bool {
     and spans(string, palm.y, margin: palm_half_height)
 }
 
+// Says whether a palm covers the string at any time, as it goes straight from one place to the other.
+pub fn is_wiped(string: StringNumber, from: Point, to: Point) -> Bool {
+  x = shape.string_x(string)
+  across = part_within(from.x, to.x, x - palm_half_width, x + palm_half_width) else return false
+  (top, bottom) = (shape.neck_y(x) - palm_half_height, shape.soundboard_y(x) + palm_half_height)
+  down = part_within(from.y, to.y, top, bottom) else return false
+  max(across.0, down.0) <= min(across.1, down.1)
+}
+
+// The first and last parts of a move, from 0 to 1, at which it's between `low` and `high`.
+fn part_within(from: F64, to: F64, low: F64, high: F64) -> (F64, F64)? {
+  if max(from, to) < low or min(from, to) > high { return none }
+  if from == to { return (0.0, 1.0) }
+  ((from.clamp(low, high) - from) / (to - from), (to.clamp(low, high) - from) / (to - from))
+}
+
 fn is_beside(string: StringNumber, x: F64) -> Bool {
   (shape.string_x(string) - x).abs() <= shape.spacing / 2.0
 }

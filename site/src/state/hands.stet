@@ -29,7 +29,7 @@ pub fn press(event: PointerEvent) {
   @down[event.id] = Hand { finger, button: event.button, is_palm, moved_at: event.time_stamp }
 
   if is_palm {
-    damp_under_palms()
+    wipe(finger.at, finger.at)
   } else if finger.resting_on is some(string) {
     pluck(string, tap_strength)
   }
@@ -37,17 +37,16 @@ pub fn press(event: PointerEvent) {
 
 pub fn move(event: PointerEvent) {
   var hand = @down.get(event.id) else return
-  to = place_of(event)
+  (from, to) = (hand.finger.at, place_of(event))
   seconds = ((event.time_stamp - hand.moved_at) / 1000.0).clamp(0.001, longest_spread)
-  strength = touch.strength((to.x - hand.finger.at.x).abs() / seconds)
+  strength = touch.strength((to.x - from.x).abs() / seconds)
   crossings = hand.finger.move_to(to)
   hand.is_palm = means_palm(hand.button, event.shift)
   hand.moved_at = event.time_stamp
   @down[event.id] = hand
 
   if hand.is_palm {
-    for crossing in crossings { instrument.damp(crossing.string) }
-    damp_under_palms()
+    wipe(from, to)
   } else {
     for crossing in crossings {
       pluck(crossing.string, strength, delay: crossing.part * seconds)
@@ -71,9 +70,9 @@ fn is_covered(string: StringNumber) -> Bool {
   @palms.any(palm => touch.is_under_palm(string, palm))
 }
 
-fn damp_under_palms() {
+fn wipe(from: Point, to: Point) {
   for string in strings.all {
-    if is_covered(string) { instrument.damp(string) }
+    if touch.is_wiped(string, from, to) { instrument.damp(string) }
   }
 }
 
