@@ -48,7 +48,8 @@ pub fn is_under_palm(string: StringNumber, palm: Point) -> Bool {
     and spans(string, palm.y, margin: palm_half_height)
 }
 
-// Says whether a palm covers the string at any time, as it goes straight from one place to the other.
+// Says whether a palm covers the string at any time, as it goes straight from one place to the
+// other.
 pub fn is_wiped(string: StringNumber, from: Point, to: Point) -> Bool {
   x = shape.string_x(string)
   across = part_within(from.x, to.x, x - palm_half_width, x + palm_half_width) else return false

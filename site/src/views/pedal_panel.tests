@@ -75,3 +75,10 @@ test "another setting's moves are counted from where the pedals were before the 
   tab.click(css("dialog button", showing: "D♯ C♯ B♭ E♭ F G A♯"))
   expect verdict(tab) == "Every string belongs to E♭9. It takes 5 pedal moves."
 }
+
+test "the keyboard can reach every tooltip" {
+  tab = open_harp()
+  ask(tab, "F# major scale", then_wait: 0s)
+  expect tab.count(css("[data-tip]")) == 7
+  expect tab.count(css(`[data-tip]:not(button, [tabindex="0"])`)) == 0
+}
