@@ -8,7 +8,7 @@ pub view Verdict() {
   <header>
     <h2 id="tuning-name">{player.target.label()}</h2>
     <span class="spelling muted">{player.target.heard_as()?.spelling() else ""}</span>
-    <div class="printed" data-tip="This is how the setting is printed in harp music.">
+    <div class="printed" tabindex="0" data-tip="This is how the setting is printed in harp music.">
       <Diagram setting={player.target.setting}/>
     </div>
   </header>
