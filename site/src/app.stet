@@ -14,6 +14,7 @@ with Speaker = WebAudio {}
 
 // Every note goes through the instrument, which gives it its pedal's pitch or muffles it.
 claim never uses Speaker.pluck except [instrument.pluck]
+claim never uses Speaker.retune except [instrument.set_pedals]
 
 view Page() {
   <main class="dark" on.keydown={keys.press(event)}>

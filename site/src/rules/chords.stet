@@ -81,12 +81,27 @@ pub spec fn Chord.is_sounded_by(self, setting: Setting) -> Bool {
 // The chords that have exactly the notes that this setting sounds.
 pub fn sounded_by(setting: Setting) -> List<Chord> {
   claim every chord in result { chord.is_sounded_by(setting) }
+  claim every kind in Kind.all {
+    every root in roots {
+      if (Chord { root, kind }).is_sounded_by(setting) { result.has(Chord { root, kind }) }
+    }
+  }
+
+  known = Kind.all.flat_map(kind => roots.map(root => Chord { root, kind }))
+  prove every kind in Kind.all {
+    every root in roots { known.has(Chord { root, kind }) }
+  }
+
+  known.filter(chord => sounds_just(chord, setting))
+}
+
+fn sounds_just(chord: Chord, setting: Setting) -> Bool {
+  claim result == chord.is_sounded_by(setting)
 
   sounded = Letter.all.map(letter => setting.note(letter).pitch_class())
-  Kind.all.flat_map(kind => roots.map(root => Chord { root, kind })).filter(chord => {
-    wanted = chord.pitch_classes()
-    wanted.all(tone => sounded.has(tone)) and sounded.all(tone => wanted.has(tone))
-  })
+  prove every tone: PitchClass { sounded.has(tone) == fitting.is_sounded(tone, setting) }
+  wanted = chord.pitch_classes()
+  wanted.all(tone => sounded.has(tone)) and sounded.all(tone => wanted.has(tone))
 }
 
 // The chords whose names begin with what was typed. One that matches in full comes first.

@@ -28,6 +28,20 @@ pub fn Sketch.add(edit self, kept: Tuning) {
 
 pub fn Sketch.reorder(edit self, move: Move<Int>) {
   claim is_permutation(@cards, old @cards) and @next_id == old @next_id
+  claim @cards.filter(card => card.id != move.id) == (old @cards).filter(card => card.id != move.id)
+
+  // The card lands just before the one that it was dropped in front of, or else last.
+  claim every place, card in @cards {
+    if card.id == move.id and move.before != move.id {
+      if move.before is none {
+        place == @cards.size - 1
+      } else {
+        every later, other in @cards {
+          if other.id == move.before { later == place + 1 }
+        }
+      }
+    }
+  }
 
   move.apply(edit @cards, card => card.id)
 }

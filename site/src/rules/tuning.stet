@@ -179,6 +179,7 @@ pub fn Tuning.heard_as(self) -> Chord? {
 
   // Pedals that were set by hand are only given a chord's name if they sound just its notes.
   claim if @chord is none and result is some(named) { named.is_sounded_by(@setting) }
+  claim if result is none { chords.sounded_by(@setting).is_empty() }
 
   if @chord is none { chords.sounded_by(@setting).first() } else { @chord }
 }

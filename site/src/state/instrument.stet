@@ -55,6 +55,8 @@ pub fn damp(string: StringNumber) {
 
 // A string that's still ringing bends to its new pitch, as it does on a real harp.
 pub fn set_pedals(to: Pedaling) {
+  claim before Speaker.retune(bent, bent_to) { bent_to == strings.pitch(bent, to.setting) }
+
   for string in strings.all {
     pitch = strings.pitch(string, to.setting)
     if pitch != strings.pitch(string, @setting) { Speaker.retune(string, pitch) }
