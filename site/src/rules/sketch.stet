@@ -71,7 +71,6 @@ pub fn Sketch.full_order(self, last_order: [Card]) -> List<Card> {
   claim if last_order.is_empty() { result == @cards }
 
   prove if last_order.is_empty() { order == @cards }
-  prove @cards.filter(card => @cards.has(card)) == @cards
   var whole = self
   whole.put_back(last_order, last_order)
   prove order.filter(card => @cards.has(card) or last_order.has(card)) == order
@@ -100,18 +99,9 @@ pub fn Sketch.put_back(edit self, removed: [Card], last_order: [Card]) {
       }
     }
 
-    invariant every other in old @cards { @cards.has(other) }
     invariant every i in at..removed.size { @cards.any(other => other.tuning == removed[i].tuning) }
 
     @put_one_back(removed[at], order)
-  }
-
-  proof if is_undisturbed {
-    filter_same(
-      order,
-      card => @cards.has(card),
-      card => (old @cards).has(card) or removed.has(card),
-    )
   }
 }
 
@@ -132,10 +122,7 @@ fn Sketch.put_one_back(edit self, card: Card, order: [Card]) {
   spec before = @cards
   @cards.insert(place, Card { ..card, id })
   @next_id = max(@next_id, id + 1)
-  proof if follow(before, order) and order.has(card) {
-    prove id == card.id
-    fills_its_gap(before, @cards, order, rank)
-  }
+  proof if follow(before, order) and order.has(card) { fills_its_gap(before, @cards, order, rank) }
 }
 
 proof fn fills_its_gap(before: [Card], after: [Card], order: [Card], rank: Size) {
@@ -147,14 +134,9 @@ proof fn fills_its_gap(before: [Card], after: [Card], order: [Card], rank: Size)
 
   spec head = order[..rank]
   spec tail = order[rank + 1..]
-  prove order == head + [order[rank]] + tail
-  prove before == head.filter(card => before.has(card)) + tail.filter(card => before.has(card))
-  prove place == head.filter(card => before.has(card)).size
   if after == before[..place] + [order[rank]] + before[place..] {
     filter_same(head, card => before.has(card), card => after.has(card))
     filter_same(tail, card => before.has(card), card => after.has(card))
-    prove order.filter(card => after.has(card))
-      == head.filter(card => after.has(card)) + [order[rank]] + tail.filter(card => after.has(card))
   }
 }
 
@@ -203,10 +185,7 @@ proof fn leaves_a_gap(head: [Card], removed: [Card], tail: [Card], left: [Card],
   claim follow(left, whole)
   claim whole.filter(card => left.has(card) or removed.has(card)) == whole
 
-  filter_all(head, card => left.has(card))
   filter_none(removed, card => left.has(card))
-  filter_all(tail, card => left.has(card))
-  filter_all(whole, card => left.has(card) or removed.has(card))
 }
 
 // The pedal moves from the card before this one. It's none for the first.
