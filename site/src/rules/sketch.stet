@@ -55,7 +55,8 @@ pub fn Sketch.remove(edit self, removed: [Card]) {
   @cards.retain(card => not removed.any(other => other.id == card.id))
 }
 
-// This stays true until a card is moved, or the storage is wiped and the ids begin again.
+// Says whether the cards are some of those in `order`, in that order. It stays true until a card is
+// moved, or the storage is wiped and the ids begin again.
 spec fn follow(cards: [Card], order: [Card]) -> Bool {
   cards == order.filter(card => cards.has(card)) and order.all_distinct(card => card.id)
 }
@@ -69,6 +70,9 @@ pub fn Sketch.full_order(self, last_order: [Card]) -> List<Card> {
   spec order = with_new_cards(last_order, @cards)
   claim if follow(@cards, order) { result == order }
   claim if last_order.is_empty() { result == @cards }
+
+  // Any moves since the last answer are taken in.
+  claim follow(@cards, result)
 
   prove if last_order.is_empty() { order == @cards }
   var whole = self
@@ -89,6 +93,7 @@ pub fn Sketch.put_back(edit self, removed: [Card], last_order: [Card]) {
 
   // No tuning is lost, even if the browser's storage was wiped meanwhile and the ids began again.
   claim every card in old @cards { @cards.has(card) }
+  claim follow(old @cards, @cards)
   claim every card in removed { @cards.any(other => other.tuning == card.tuning) }
 
   order = last_order + @cards.filter(card => not last_order.has(card))
@@ -100,8 +105,11 @@ pub fn Sketch.put_back(edit self, removed: [Card], last_order: [Card]) {
     }
 
     invariant every i in at..removed.size { @cards.any(other => other.tuning == removed[i].tuning) }
+    invariant follow(old @cards, @cards)
 
+    spec so_far = @cards
     @put_one_back(removed[at], order)
+    proof filters_nest(old @cards, so_far, @cards)
   }
 }
 
@@ -113,8 +121,10 @@ fn Sketch.put_one_back(edit self, card: Card, order: [Card]) {
   }
 
   claim every other in old @cards { @cards.has(other) }
+  claim follow(old @cards, @cards)
   claim @cards.any(other => other.tuning == card.tuning)
 
+  prove @cards.filter(other => @cards.has(other)) == @cards
   if @cards.has(card) { return }
   rank = order.find(card) else order.size
   place = order[..rank].count(earlier => @cards.has(earlier))
@@ -122,7 +132,16 @@ fn Sketch.put_one_back(edit self, card: Card, order: [Card]) {
   spec before = @cards
   @cards.insert(place, Card { ..card, id })
   @next_id = max(@next_id, id + 1)
+  proof leaves_a_gap(before[..place], [Card { ..card, id }], before[place..], before, @cards)
   proof if follow(before, order) and order.has(card) { fills_its_gap(before, @cards, order, rank) }
+}
+
+proof fn filters_nest(few: [Card], more: [Card], cards: [Card]) {
+  require every card in few { more.has(card) }
+  claim cards.filter(card => more.has(card)).filter(card => few.has(card))
+    == cards.filter(card => few.has(card))
+
+  if cards.size > 0 { filters_nest(few, more, cards[..cards.size - 1]) }
 }
 
 proof fn fills_its_gap(before: [Card], after: [Card], order: [Card], rank: Size) {

@@ -42,3 +42,24 @@ test "an Undo keeps a move that was made since the removal" {
   edited.put_back([order[1]], order)
   expect edited.cards.map(card => card.id) == [3, 1, 2, 0]
 }
+
+type Place = Int where 0 <= it < 4
+
+test "after any earlier removals and moves, an Undo gives back the sketch as it was" (
+  rounds: List<(Place, Place, Bool)>,
+) {
+  var edited = Sketch {}, order = List<Card>()
+  for _ in 0..4 { edited.add(Tuning { setting: Setting {} }) }
+  for (moved, removed, is_undone) in rounds {
+    edited.cards.swap(0, moved)
+    before = copy edited.cards
+    order = edited.full_order(order)
+    edited.remove([before[removed]])
+    if is_undone {
+      edited.put_back([before[removed]], order)
+      expect edited.cards == before
+    } else {
+      edited.add(before[removed].tuning)
+    }
+  }
+}
