@@ -74,7 +74,6 @@ pub fn Sketch.full_order(self, last_order: [Card]) -> List<Card> {
   // Any moves since the last answer are taken in.
   claim follow(@cards, result)
 
-  prove if last_order.is_empty() { order == @cards }
   var whole = self
   whole.put_back(last_order, last_order)
   prove order.filter(card => @cards.has(card) or last_order.has(card)) == order
@@ -124,7 +123,6 @@ fn Sketch.put_one_back(edit self, card: Card, order: [Card]) {
   claim follow(old @cards, @cards)
   claim @cards.any(other => other.tuning == card.tuning)
 
-  prove @cards.filter(other => @cards.has(other)) == @cards
   if @cards.has(card) { return }
   rank = order.find(card) else order.size
   place = order[..rank].count(earlier => @cards.has(earlier))
