@@ -10,6 +10,18 @@ It's written in Stet, whose pages are experimental. It has been tried only in Ch
     stet prove
     stet release          # writes the site to site/dist
 
+## Open questions
+
+1. **Should a whole chord beat fewer moves?** The brief asks for the fewest, so from all naturals
+   F♯ major scale comes without its A♯. The page says so, and offers the fuller setting.
+2. **Should a card search again?** It keeps its exact pedals, so it can take more moves than its
+   chord needs, and can move the pedal of a muffled string.
+3. **Should the keyboard reach single strings?** The brief gives them to the pointer. The keys can
+   only sweep from C2 to G7 or back, and damp everything.
+4. **Should pedals that are set by hand be named as they're spelled?** Each pitch has one root here,
+   so seven flats are called B major scale, where a harpist would say C♭.
+5. **Should Clear ask first?** Its Undo lasts for ten seconds, and not through a reload.
+
 ## How to play
 
 | To | Do this |
@@ -42,11 +54,14 @@ These hold for every chord, every starting position of the pedals and every sket
   wastes no move, and always ends, at the chosen setting.
 - Whenever the feet are at rest, the pedals are at the tuning that the page names, and the marked
   strings are exactly those outside its chord. Pedals that were set by hand get a chord's name only
-  if they sound exactly its notes.
+  if they sound exactly its notes, and always get one if a chord on the buttons has just those notes.
 - The speaker is only ever asked to pluck a string at its pedal's pitch, and never a muffled one.
-- No two cards share an id. Keeping, reordering and removing a card lose no other.
-- Undo gives back the sketch as it was, with a tuning that was kept in between still at its end.
-  Whatever else was done meanwhile, the removed tunings come back, and no other card is lost.
+  It's only asked to bend a string to its pedal's new pitch.
+- No two cards share an id. Keeping, reordering and removing a card lose no other, and a card that's
+  moved lands where it was dropped.
+- Undo never loses or reorders the cards that are there, and the removed tunings come back. If the
+  cards still follow the order that was noted at the last removal, each goes back to its place in it,
+  whichever removal is undone first. Tunings that were kept since stay at the end.
 - If a saved sketch can be read at all, every card keeps its place and its pedals.
 
 ### Where the proofs stop
@@ -55,7 +70,8 @@ These hold for every chord, every starting position of the pedals and every sket
   covers that for all 28 kinds on all 21 roots.
 - They're about calls that return. Only the search is proved not to panic.
 - None says what a view draws, what a control asks for, or what the speaker does with a request.
-- The rule about plucking relies on Stet's experimental model of a page.
+- The rules about plucking and bending don't say that any note is asked for, and rely on
+  Stet's experimental model of a page.
 
 ### Only tested
 
@@ -67,23 +83,34 @@ These hold for every chord, every starting position of the pedals and every sket
   the chord's notes, the pedals, the diagram and the marks off the page, and expect them to agree.
 - **That the feet follow the steps shown, and do come to rest.** The second is a `tested claim`, which
   is checked after each event in the page tests.
-- Saving the sketch, opening a damaged one, and sharing it between tabs.
+- **A real browser's ways.** site/test/browser.mjs tries a crash, a first tap with real audio, and
+  the keys with Shift and in other alphabets.
+- Saving the sketch, opening a damaged one, and sharing it between tabs. Noting its order for Undo,
+  and stopping it when it's edited.
 - The strings' absolute pitches, typed names, and which strings a pointer touches.
 
 ## Where the brief was silent
 
 - **A fit may leave a note out.** A setting fits if every string belongs, so the nearest one can lack
   a note of the chord, even its root. The page says so, and offers a fuller setting if there is one.
+- In a typed name, a capital M means major, unless it begins a word such as "Minor".
+- Shift doesn't change what the playing keys do. A Latin letter, a digit, `,` or `.` goes by what it
+  types, and any other key by its place on an American keyboard. While a tooltip shows, `Esc` only
+  hides that.
 - A move takes one pedal to another notch, so flat to sharp is one move. Ties go as above.
 - Marked strings are silent, unless you switch that off. Moving a pedal by hand lifts the marks.
 - The pedals reach all 47 strings, though on many real harps they miss the lowest two and the highest.
 - A ringing string bends when its pedal moves. Footwork that's interrupted is finished at once,
   except that a new chord starts from wherever the feet have got to.
 - A card in the sketch keeps its exact pedals, and doesn't search again. The sketch is saved in the
-  browser, and starts with a sample. Undo puts a card back at the position that it had.
+  browser, and starts with a sample. Any change to its cards stops it from playing.
+- The sketch is in the storage area `:unsent`, which outlasts a crash. One that an earlier release
+  left in `:local` is used until the first change, and is never written. If two tabs save within a
+  few milliseconds of each other, one change may be lost.
 - A damaged sketch is mended as it's opened. Bad ids are replaced, and a card loses its chord if it
   would muffle a string that a pedal could bring in. A sketch that can't be read at all gives way to
-  the sample, and at the next save its text is set aside under the key "sketch.unread".
+  the earlier release's or the sample, and the page says so. At the next save, its text is set aside
+  under the key "sketch.unread".
 
 ## The code
 
