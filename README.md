@@ -10,18 +10,6 @@ It's written in Stet, whose pages are experimental. It has been tried only in Ch
     stet prove
     stet release          # writes the site to site/dist
 
-## Open questions
-
-1. **Should a whole chord beat fewer moves?** The brief asks for the fewest, so from all naturals
-   F♯ major scale comes without its A♯. The page says so, and offers the fuller setting.
-2. **Should a card search again?** It keeps its exact pedals, so it can take more moves than its
-   chord needs, and can move the pedal of a muffled string.
-3. **Should the keyboard reach single strings?** The brief gives them to the pointer. The keys can
-   only sweep from C2 to G7 or back, and damp everything.
-4. **Should pedals that are set by hand be named as they're spelled?** Each pitch has one root here,
-   so seven flats are called B major scale, where a harpist would say C♭.
-5. **Should Clear ask first?** Its Undo lasts for ten seconds, and not through a reload.
-
 ## How to play
 
 | To | Do this |
@@ -31,6 +19,28 @@ It's written in Stet, whose pages are experimental. It has been tried only in Ch
 | Work the pedals | `Q` to `U` are flat, `A` to `J` natural and `Z` to `M` sharp, in the pedals' order, D C B E F G A. Or click or drag a pedal |
 | Ask for a chord | Pick a root and then a chord, or type a name such as `F#m7b5` |
 | Build a progression | Keep tunings in the sketch, drag them into order, and press Play. `1` to `9` bring one back |
+| Type a progression | Type a line such as `Dm7 G7, Cmaj7` in the sketch's field, and press Enter |
+| Plan its pedals | Press Plan. Pin a card first if it has to keep its pedals |
+| Write the harpist's part | Press Chart, and then Copy |
+
+## Plans, pins and the chart
+
+- **Plan** chooses the pedals of the whole sketch, and cards keep their order and chords. A planned
+  card muffles only the letters that it must, and leaves those pedals where the card before had them.
+  It sounds as many of its chord's notes as any setting can, and never B♯ with C♭, or E♯ with F♭.
+- Of such plans it takes the fewest moves, then the fewest notches passed, and then the most naturals.
+  The first card's pedals are free, muffled or not. A sketch that's already such a plan is left alone.
+- Plan works around pinned cards, and those that were set by hand. Pins are saved, and an older
+  sketch opens unpinned.
+- **Undoing a plan** gives the cards that are still there their earlier pedals, unless they're now
+  pinned, and keeps every other edit.
+- **A typed line** is split at commas, bar lines, and spaces before a capital A to G. Each name is a
+  bare root or one that the chord field knows, in full. The chords go at the end, planned as though
+  the earlier cards were pinned. If a name isn't known, nothing is added, and the page quotes it.
+- Planning, pinning and typing don't move the harp's pedals.
+- **The chart** has a line for each card as it stands. The first sets all seven pedals, and the rest
+  give each foot's changes. Then come the letters to muffle, and the notes that the card lacks.
+- Undo notices keep clear of the cards at 1280 by 720.
 
 ## The rules
 
@@ -92,7 +102,11 @@ These hold for every chord, every starting position of the pedals and every sket
 ## Where the brief was silent
 
 - **A fit may leave a note out.** A setting fits if every string belongs, so the nearest one can lack
-  a note of the chord, even its root. The page says so, and offers a fuller setting if there is one.
+  a note of the chord, even its root. Asking for one chord still takes it. The page says so, and
+  offers a fuller setting if there is one.
+- Only the pointer reaches single strings.
+- Pedals that are set by hand are named with one root for each pitch, so seven flats are B major scale.
+- Clear doesn't ask first. Like every Undo, its own lasts for ten seconds, and not through a reload.
 - In a typed name, a capital M means major, unless it begins a word such as "Minor".
 - Shift doesn't change what the playing keys do. A Latin letter, a digit, `,` or `.` goes by what it
   types, and any other key by its place on an American keyboard. While a tooltip shows, `Esc` only
@@ -102,8 +116,8 @@ These hold for every chord, every starting position of the pedals and every sket
 - The pedals reach all 47 strings, though on many real harps they miss the lowest two and the highest.
 - A ringing string bends when its pedal moves. Footwork that's interrupted is finished at once,
   except that a new chord starts from wherever the feet have got to.
-- A card in the sketch keeps its exact pedals, and doesn't search again. The sketch is saved in the
-  browser, and starts with a sample. Any change to its cards stops it from playing.
+- A card in the sketch keeps its exact pedals, and never searches again unasked. The sketch is saved
+  in the browser, and starts with a sample. Any change to its cards stops it from playing.
 - The sketch is in the storage area `:unsent`, which outlasts a crash. One that an earlier release
   left in `:local` is used until the first change, and is never written. If two tabs save within a
   few milliseconds of each other, one change may be lost.
