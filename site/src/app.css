@@ -1,6 +1,7 @@
 main {
+  --desk-width: clamp(27rem, 44vw, 35rem);
   display: grid;
-  grid-template-columns: minmax(0, 1fr) clamp(27rem, 44vw, 35rem);
+  grid-template-columns: minmax(0, 1fr) var(--desk-width);
   align-items: start;
   gap: 1.25rem;
   max-width: 104rem;
@@ -43,4 +44,12 @@ hgroup p { width: 40cqw; margin: 0.6cqw 0 0 auto; font-size: 2.1cqw; line-height
   h1 { font-size: 1.9rem; }
   hgroup p { width: auto; text-wrap: balance; font-size: 0.875rem; }
   .desk { padding-top: 0.75rem; }
+}
+
+/* Notices keep clear of the cards. Beside the desk they go over the harp, above its buttons. In one
+   column the sketch comes last, so they go at the top. */
+main :global(.toasts) { --toasts-inset: auto calc(max(0rem, 50vw - 52rem) + var(--desk-width) + 2.5rem) 4.5rem auto; }
+
+@media (max-width: 56rem) {
+  main :global(.toasts) { --toasts-inset: 0.75rem 1rem auto auto; }
 }

@@ -167,3 +167,16 @@ test "whatever changes the cards, the sketch that was playing stops" {
 
   expect kept(tab) != before and tab.is_visible("Play")
 }
+
+test "Undo notices stay on the screen, and cover none of the sketch" {
+  set_time_limit(2m)
+  tab = open_harp()
+  (width, height) = each((1280, 720), (920, 720), (1920, 1080), (390, 800))
+  tab.resize(width, height)
+  for name in ["E♭m7", "Cdim7", "D♭6/9"] { tab.click("Remove {name}") }
+
+  notices = tab.bounding_box(css(".toasts"))
+  panel = tab.bounding_box(css(".panel:has(.cards)"))
+  expect tab.count(css(".toast")) == 3 and notices.x >= 0.0 and notices.y >= 0.0
+  expect notices.x + notices.width <= panel.x or notices.y + notices.height <= panel.y
+}
