@@ -53,3 +53,20 @@ pub fn ask(tab: BrowserTab, name: Str, then_wait: Duration = 4s) {
   tab.press("enter")
   wait(then_wait)
 }
+
+// The chart's lines, as its button copies them. The dialog has to show the same.
+pub fn chart(tab: BrowserTab) -> List<Text> {
+  tab.press_in("Chart", "enter")
+  tab.press_in("Copy code", "enter")
+  lines = (tab.copied() else "").lines().map(line => Text(line))
+  expect tab.texts(css(".chart pre")) == [lines.join(" ")]
+  tab.press("escape")
+  lines
+}
+
+pub const sample_chart: List<Text> = [
+  "1. G♭maj7: set D♭ C♯ B♭ | E♯ F♮ G♭ A♯",
+  "2. E♭m7: right E♭ F♯",
+  "3. Cdim7: left D♯ C♮ B♯; right A♮",
+  "4. D♭6/9: left C♯ B♭; right F♮ G♯ A♭",
+]

@@ -1,6 +1,7 @@
 // The tunings that have been kept, as a row of cards.
 import icons { Icon }
 import extra/sortable { Sortable }
+import ./chart_dialog { ChartDialog }
 import ./diagram { Diagram }
 import ../rules/sketch { Card }
 import ../state/keys
@@ -13,6 +14,7 @@ pub view SketchPanel() {
   <section class="panel" tabindex="-1" aria-label="Your sketch">
     <header>
       <h2>"Your sketch"</h2>
+      if not @cards.is_empty() { <WholeSketch/> }
       <button
         class="small ghost"
         disabled={@cards.is_empty()}
@@ -55,6 +57,13 @@ pub view SketchPanel() {
       </Sortable>
     }
   </section>
+}
+
+view WholeSketch() {
+  var shows_chart = false
+
+  <button class="small ghost" on.click={@shows_chart = true}>"Chart"</button>
+  if @shows_chart { <ChartDialog on.close={@shows_chart = false}/> }
 }
 
 view KeptCard(card: Card) {

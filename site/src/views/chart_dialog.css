@@ -1,0 +1,4 @@
+.chart { width: 42rem; max-width: calc(100vw - 1.5rem); --code-max-height: 55dvh; }
+
+/* In a small monospaced font, ♮ and ♯ are hard to tell apart. */
+.chart :global(pre), .chart :global(code) { font: 1rem/1.6 var(--font-sans); }
