@@ -80,6 +80,13 @@ pub proof fn a_push_is_one_move(from: Setting, to: Setting, push: Note) {
     == if was_right == is_right { 0 } else if is_right { 1 } else { -1 }
 }
 
+// The moves from the first setting to the last.
+pub fn moves_through(settings: [Setting]) -> Int {
+  var moves = 0
+  for place in 1..settings.size { moves += settings[place - 1].moves_to(settings[place]) }
+  moves
+}
+
 // How many notches the pedals pass in all.
 pub fn Setting.travel_to(self, other: Setting) -> Int {
   // Each move passes one notch, or two if it's between flat and sharp.

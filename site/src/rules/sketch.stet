@@ -211,6 +211,10 @@ pub fn Sketch.moves_into(self, place: Size) -> Int? {
   @cards[place - 1].tuning.setting.moves_to(@cards[place].tuning.setting)
 }
 
+pub fn Sketch.settings(self) -> List<Setting> { @cards.map(card => card.tuning.setting) }
+
+pub fn Sketch.total_moves(self) -> Int { pedals.moves_through(@settings()) }
+
 // Every card is kept, with its pedals. If the ids are damaged, they begin again.
 pub fn Saved.mended(self) -> Sketch {
   claim result.cards.map(card => card.tuning) == @cards.map(card => card.tuning.mended())

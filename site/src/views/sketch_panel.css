@@ -1,6 +1,7 @@
 section:focus-visible { outline: none; }
 header { display: flex; align-items: center; gap: 0.375rem; }
-header h2 { flex: 1; }
+header h2 { flex: 1; white-space: nowrap; }
+.total { font-size: 0.8rem; white-space: nowrap; }
 .play { width: 4.75rem; }
 p { display: grid; place-items: center; min-height: 6.25rem; margin: 0; text-align: center; }
 
@@ -21,11 +22,11 @@ p { display: grid; place-items: center; min-height: 6.25rem; margin: 0; text-ali
 
 .cards :global(li:has([aria-pressed="true"])) { border-color: var(--gold); color: var(--gold); }
 
-.kept { grid-area: 2 / 1 / 3 / 4; place-self: stretch; display: grid; justify-content: center; justify-items: center; gap: 0; padding: 0 0 0.25rem; }
+.kept { grid-area: 2 / 1 / 3 / 4; place-self: stretch; display: grid; justify-content: center; justify-items: center; align-content: start; gap: 0; padding: 0 0 0.25rem; }
 .kept:hover { color: var(--gold); }
 .name { font: 1.05rem/1.15 var(--font-heading); text-align: center; white-space: normal; }
-.moves { font-size: 0.72rem; color: var(--muted-foreground); text-align: center; white-space: normal; }
-.muffle, .unreadable { color: var(--felt); }
+.moves, .lacks { font-size: 0.72rem; color: var(--muted-foreground); text-align: center; white-space: normal; }
+.muffle, .lacks, .unreadable { color: var(--felt); }
 .remove { display: grid; place-content: center; width: 1.5rem; height: 1.5rem; color: var(--muted-foreground); }
 .remove :global(svg) { width: 0.8rem; }
 .remove:hover { color: var(--felt); }

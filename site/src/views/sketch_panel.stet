@@ -62,6 +62,7 @@ pub view SketchPanel() {
 view WholeSketch() {
   var shows_chart = false
 
+  <span class="total muted">{sketchbook.current.total_moves().with_noun("move", "moves")}</span>
   <button class="small ghost" on.click={@shows_chart = true}>"Chart"</button>
   if @shows_chart { <ChartDialog on.close={@shows_chart = false}/> }
 }
@@ -76,6 +77,7 @@ view KeptCard(card: Card) {
 
   place = sketchbook.current.cards.find_where(other => other.id == card.id) else return
   muffled = card.tuning.to_muffle().map(letter => letter.label)
+  missing = card.tuning.left_out().map(tone => tone.label)
 
   <button class="plain kept" aria-pressed={@is_current} on.click={sketchbook.recall(place)}>
     <span class="name">{@name}</span>
@@ -84,6 +86,7 @@ view KeptCard(card: Card) {
       {sketchbook.current.moves_into(place)?.with_noun("move", "moves") else "start"}
       if not muffled.is_empty() { <span class="muffle">" ✕ {muffled.join(" ")}"</span> }
     </small>
+    if not missing.is_empty() { <small class="lacks">"lacks {missing.join(" ")}"</small> }
   </button>
   if place < keys.numbered_cards { <kbd>"{place + 1}"</kbd> }
   <button

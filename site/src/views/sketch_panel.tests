@@ -1,6 +1,6 @@
 import random
 import test_tabs { BrowserTab, css, in_row, wait }
-import ../playing { Silent, ask, heard, kept, marked, open_harp, pedals_shown, tuning_name }
+import ../playing { Silent, ask, heard, kept, marked, open_harp, pedals_shown, total, tuning_name }
 import ../sound/speaker { Speaker }
 
 with test_tabs, Speaker = Silent {}
@@ -179,4 +179,16 @@ test "Undo notices stay on the screen, and cover none of the sketch" {
   panel = tab.bounding_box(css(".panel:has(.cards)"))
   expect tab.count(css(".toast")) == 3 and notices.x >= 0.0 and notices.y >= 0.0
   expect notices.x + notices.width <= panel.x or notices.y + notices.height <= panel.y
+}
+
+test "the sketch adds up its moves, and a card says what it lacks" {
+  tab = open_harp()
+  expect total(tab) == "11 moves" and tab.texts(css(".lacks")) == []
+  for name in ["C", "Cmaj7"] {
+    ask(tab, name)
+    tab.click("Keep in sketch")
+  }
+
+  expect total(tab) == "18 moves" and tab.texts(css(".lacks")) == ["lacks B"]
+  expect tab.texts(css(".kept:has(.lacks) .name")) == ["Cmaj7"]
 }
