@@ -41,6 +41,10 @@ pub fn marked(tab: BrowserTab) -> Text { tab.texts(css(".string:has(.mark)")).jo
 
 pub fn kept(tab: BrowserTab) -> Text { tab.texts(css(".kept .name")).join(", ") }
 
+pub fn pinned(tab: BrowserTab) -> Text {
+  tab.texts(css(".cards li:has(.pin[aria-pressed=true]) .name")).join(", ")
+}
+
 pub fn total(tab: BrowserTab) -> Text { tab.texts(css(".total"))[0] }
 
 // The strings are drawn only twice a second, which makes a long wait quicker.

@@ -9,7 +9,7 @@ import ./tuning { Tuning }
 // overflow.
 const largest_id = 1_000_000_000_000
 
-pub data Card is Json { id: Int, tuning: Tuning }
+pub data Card is Json { id: Int, tuning: Tuning, is_pinned: Bool = false }
 
 pub type Sketch { pub readonly cards: List<Card> = [], next_id: Int = 0 }
   // No two cards share an id, and a new card can't get one that's in use.
@@ -46,6 +46,14 @@ pub fn Sketch.reorder(edit self, move: Move<Int>) {
   move.apply(edit @cards, card => card.id)
 }
 
+pub fn Sketch.set_pin(edit self, id: Int, is_pinned: Bool) {
+  claim @cards
+    == (old @cards).map(card => if card.id == id { Card { ..card, is_pinned } } else { card })
+  claim @next_id == old @next_id
+
+  @cards = @cards.map(card => if card.id == id { Card { ..card, is_pinned } } else { card })
+}
+
 pub fn Sketch.remove(edit self, removed: [Card]) {
   claim @cards == (old @cards).filter(card => not removed.any(other => other.id == card.id))
 
@@ -55,39 +63,54 @@ pub fn Sketch.remove(edit self, removed: [Card]) {
   @cards.retain(card => not removed.any(other => other.id == card.id))
 }
 
-// Says whether the cards are some of those in `order`, in that order. It stays true until a card is
-// moved, or the storage is wiped and the ids begin again.
-spec fn follow(cards: [Card], order: [Card]) -> Bool {
-  cards == order.filter(card => cards.has(card)) and order.all_distinct(card => card.id)
+pub fn Sketch.ids(self) -> List<Int> { @cards.map(card => card.id) }
+
+// Says whether the items are some of those in `order`, in that order. For a sketch's ids, it stays
+// true until a card is moved, or the storage is wiped and the ids begin again.
+spec fn follow<T: Exact>(items: [T], order: [T]) -> Bool {
+  items == order.filter(item => items.has(item)) and order.all_distinct(item => item)
 }
 
-spec fn with_new_cards(order: [Card], cards: [Card]) -> [Card] {
-  order + cards.filter(card => not order.has(card))
+spec fn with_new_ids(order: [Int], ids: [Int]) -> [Int] {
+  order + ids.filter(id => not order.has(id))
 }
 
-// The cards as they'd stand if every removal were undone. `last_order` is the last such answer.
-pub fn Sketch.full_order(self, last_order: [Card]) -> List<Card> {
-  spec order = with_new_cards(last_order, @cards)
-  claim if follow(@cards, order) { result == order }
-  claim if last_order.is_empty() { result == @cards }
+// The ids as they'd stand if every removal were undone. `last_order` is the last such answer. It
+// has only ids, so that a card keeps its place in it whatever happens to its pedals or its pin.
+pub fn Sketch.full_order(self, last_order: [Int]) -> List<Int> {
+  spec whole = with_new_ids(last_order, @ids())
+  claim if follow(@ids(), whole) { result == whole }
+  claim if last_order.is_empty() { result == @ids() }
 
   // Any moves since the last answer are taken in.
-  claim follow(@cards, result)
+  claim follow(@ids(), result)
 
-  var whole = self
-  whole.put_back(last_order, last_order)
-  prove order.filter(card => @cards.has(card) or last_order.has(card)) == order
-  whole.cards
+  var ids = @ids()
+  order = last_order + ids.filter(id => not last_order.has(id))
+  for id in reverse last_order {
+    if not ids.has(id) { ids.insert(place_for(id, ids, order), id) }
+  }
+
+  ids
+}
+
+// Where an id goes among these, if they're to follow the order.
+fn place_for(id: Int, ids: [Int], order: [Int]) -> Size {
+  rank = order.find(id) else order.size
+  order[..rank].count(earlier => ids.has(earlier))
 }
 
 // Undoes a removal, and keeps whatever else has been done since. `last_order` is from `full_order`.
-pub fn Sketch.put_back(edit self, removed: [Card], last_order: [Card]) {
-  spec whole = with_new_cards(last_order, old @cards)
-  spec is_undisturbed = follow(old @cards, whole) and removed.all(card => whole.has(card))
+pub fn Sketch.put_back(edit self, removed: [Card], last_order: [Int]) {
+  spec whole = with_new_ids(last_order, old @ids())
+  spec is_undisturbed = follow(old @ids(), whole)
+    and removed.all(card => whole.has(card.id))
+    and agree_on_ids(old @cards + removed)
 
   // So it doesn't matter which removal is undone first.
   claim if is_undisturbed {
-    @cards == whole.filter(card => (old @cards).has(card) or removed.has(card))
+    @ids() == whole.filter(id => (old @ids()).has(id) or removed.any(card => card.id == id))
+      and every card in removed { @cards.has(card) }
   }
 
   // No tuning is lost, even if the browser's storage was wiped meanwhile and the ids began again.
@@ -95,66 +118,23 @@ pub fn Sketch.put_back(edit self, removed: [Card], last_order: [Card]) {
   claim follow(old @cards, @cards)
   claim every card in removed { @cards.any(other => other.tuning == card.tuning) }
 
-  order = last_order + @cards.filter(card => not last_order.has(card))
-  for at in reverse 0..removed.size {
-    invariant if is_undisturbed {
-      follow(@cards, order) and every other in order {
-        @cards.has(other) == ((old @cards).has(other) or removed[at..].has(other))
-      }
-    }
+  order = last_order + @ids().filter(id => not last_order.has(id))
+  for at in reverse 0..removed.size { @put_one_back(removed[at], order) }
+}
 
-    invariant every i in at..removed.size { @cards.any(other => other.tuning == removed[i].tuning) }
-    invariant follow(old @cards, @cards)
-
-    spec so_far = @cards
-    @put_one_back(removed[at], order)
-    proof filters_nest(old @cards, so_far, @cards)
+// Says whether each id stands for one card, which it does unless the storage was wiped.
+spec fn agree_on_ids(cards: [Card]) -> Bool {
+  every one in cards {
+    every other in cards { one.id != other.id or one == other }
   }
 }
 
-fn Sketch.put_one_back(edit self, card: Card, order: [Card]) {
-  claim if follow(old @cards, order) and order.has(card) {
-    follow(@cards, order) and every other in order {
-      @cards.has(other) == ((old @cards).has(other) or other == card)
-    }
-  }
-
-  claim every other in old @cards { @cards.has(other) }
-  claim follow(old @cards, @cards)
-  claim @cards.any(other => other.tuning == card.tuning)
-
+fn Sketch.put_one_back(edit self, card: Card, order: [Int]) {
   if @cards.has(card) { return }
-  rank = order.find(card) else order.size
-  place = order[..rank].count(earlier => @cards.has(earlier))
-  id = if @cards.any(other => other.id == card.id) { @next_id } else { card.id }
-  spec before = @cards
-  @cards.insert(place, Card { ..card, id })
+  ids = @ids()
+  id = if ids.has(card.id) { @next_id } else { card.id }
+  @cards.insert(place_for(card.id, ids, order), Card { ..card, id })
   @next_id = max(@next_id, id + 1)
-  proof leaves_a_gap(before[..place], [Card { ..card, id }], before[place..], before, @cards)
-  proof if follow(before, order) and order.has(card) { fills_its_gap(before, @cards, order, rank) }
-}
-
-proof fn filters_nest(few: [Card], more: [Card], cards: [Card]) {
-  require every card in few { more.has(card) }
-  claim cards.filter(card => more.has(card)).filter(card => few.has(card))
-    == cards.filter(card => few.has(card))
-
-  if cards.size > 0 { filters_nest(few, more, cards[..cards.size - 1]) }
-}
-
-proof fn fills_its_gap(before: [Card], after: [Card], order: [Card], rank: Size) {
-  require follow(before, order) and rank < order.size and not before.has(order[rank])
-
-  spec place = order[..rank].count(earlier => before.has(earlier))
-  claim place <= before.size
-  claim if after == before[..place] + [order[rank]] + before[place..] { follow(after, order) }
-
-  spec head = order[..rank]
-  spec tail = order[rank + 1..]
-  if after == before[..place] + [order[rank]] + before[place..] {
-    filter_same(head, card => before.has(card), card => after.has(card))
-    filter_same(tail, card => before.has(card), card => after.has(card))
-  }
 }
 
 // The page removes one card or all of them. Undoing that gives just the cards that there would have
@@ -173,36 +153,9 @@ pub fn undo_restores(before: Sketch, first: Size, end: Size, kept_since: Tuning?
   var edited = before
   edited.remove(removed)
 
-  // Since the ids are distinct, the removal takes those cards and no others.
-  spec head = before.cards[..first]
-  spec tail = before.cards[end..]
-  prove before.cards == head + removed + tail
-  prove head.filter(card => not removed.any(other => other.id == card.id)) == head
-  prove tail.filter(card => not removed.any(other => other.id == card.id)) == tail
-  prove removed.filter(card => not removed.any(other => other.id == card.id)).is_empty()
-  prove edited.cards == head + tail
-
   if kept_since is some(kept) { edited.add(kept) }
-
-  // The cards that are left follow the full order, so `put_back` fills their gap.
-  spec left = edited.cards
-  prove left == head + tail + added
-  prove (head + tail).filter(card => not order.has(card)).is_empty()
-  prove added.filter(card => not order.has(card)) == added
-  prove left.filter(card => not order.has(card)) == added
-  proof leaves_a_gap(head, removed, tail + added, left, with_new_cards(order, edited.cards))
-
   edited.put_back(removed, order)
   edited.cards
-}
-
-proof fn leaves_a_gap(head: [Card], removed: [Card], tail: [Card], left: [Card], whole: [Card]) {
-  require whole == head + removed + tail and left == head + tail
-  require whole.all_distinct(card => card.id)
-  claim follow(left, whole)
-  claim whole.filter(card => left.has(card) or removed.has(card)) == whole
-
-  filter_none(removed, card => left.has(card))
 }
 
 // The pedal moves from the card before this one. It's none for the first.
@@ -215,9 +168,10 @@ pub fn Sketch.settings(self) -> List<Setting> { @cards.map(card => card.tuning.s
 
 pub fn Sketch.total_moves(self) -> Int { pedals.moves_through(@settings()) }
 
-// Every card is kept, with its pedals. If the ids are damaged, they begin again.
+// Every card is kept, with its pedals and its pin. If the ids are damaged, they begin again.
 pub fn Saved.mended(self) -> Sketch {
   claim result.cards.map(card => card.tuning) == @cards.map(card => card.tuning.mended())
+  claim result.cards.map(card => card.is_pinned) == @cards.map(card => card.is_pinned)
 
   // A sketch that isn't damaged is left as it is.
   claim if @has_sound_ids() and @cards.all(card => card.tuning.suits_its_chord()) {
@@ -227,6 +181,7 @@ pub fn Saved.mended(self) -> Sketch {
   keeps_ids = @has_sound_ids()
   Sketch {
     cards: List.filled_by(@cards.size, place => Card {
+      ..@cards[place],
       id: if keeps_ids { @cards[place].id } else { place },
       tuning: @cards[place].tuning.mended(),
     }),

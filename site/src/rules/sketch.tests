@@ -14,7 +14,7 @@ test "a sketch that the page saved needs no mending" {
 test "an Undo after the storage was wiped loses no card, and repeats no id" {
   removed = Card { id: 4, tuning: Tuning { setting: setting("F♯") } }
   added = Tuning { setting: setting("B♭") }
-  order = sample().cards + [removed]
+  order = [0, 1, 2, 3, removed.id]
   var wiped = sample().mended()
   if each(true, false) {
     wiped.put_back([removed], order)
@@ -30,16 +30,17 @@ test "an Undo after the storage was wiped loses no card, and repeats no id" {
 
 test "an Undo doesn't repeat a card that's already back" {
   var wiped = sample().mended()
-  wiped.put_back(sample().cards, sample().cards)
+  wiped.put_back(sample().cards, wiped.ids())
   expect wiped == sample().mended()
 }
 
 test "an Undo keeps a move that was made since the removal" {
   var edited = sample().mended()
   order = edited.full_order([])
-  edited.remove([order[1]])
+  removed = sample().cards[1]
+  edited.remove([removed])
   edited.cards.swap(0, 2)
-  edited.put_back([order[1]], order)
+  edited.put_back([removed], order)
   expect edited.cards.map(card => card.id) == [3, 1, 2, 0]
 }
 
@@ -48,7 +49,7 @@ type Place = Int where 0 <= it < 4
 test "after any earlier removals and moves, an Undo gives back the sketch as it was" (
   rounds: List<(Place, Place, Bool)>,
 ) {
-  var edited = Sketch {}, order = List<Card>()
+  var edited = Sketch {}, order = List<Int>()
   for _ in 0..4 { edited.add(Tuning { setting: Setting {} }) }
   for (moved, removed, is_undone) in rounds {
     edited.cards.swap(0, moved)

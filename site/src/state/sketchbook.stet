@@ -15,8 +15,9 @@ live saved =
 pub live current = @saved.value.mended()
 pub live is_unreadable = @saved.is_unreadable or (@saved.found is none and @earlier.is_unreadable)
 
-// This has the removed cards too, so that each goes back to its place, whichever is undone first.
-var full_order: List<Card> = []
+// This has the ids of removed cards too, so that each goes back to its place, whichever is undone
+// first.
+var full_order: List<Int> = []
 
 pub fn keep() {
   kept = player.target
@@ -28,6 +29,8 @@ pub fn recall(place: Int) {
 }
 
 pub fn reorder(move: sortable.Move<Int>) { change_sketch(it => it.reorder(move)) }
+
+pub fn set_pin(id: Int, is_pinned: Bool) { change_sketch(it => it.set_pin(id, is_pinned)) }
 
 pub action remove(cards: List<Card>, notice: Text) {
   overlap if running

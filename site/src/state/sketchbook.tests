@@ -1,5 +1,5 @@
 import test_tabs { BrowserTab, TabStorageArea, css, wait }
-import ../playing { Silent, kept, marked, open_harp, pedals_shown, tuning_name, verdict }
+import ../playing { Silent, kept, marked, open_harp, pedals_shown, pinned, tuning_name, verdict }
 import ../sound/speaker { Speaker }
 
 with test_tabs, Speaker = Silent {}
@@ -101,4 +101,10 @@ test "the page says so when the sketch that it shows isn't the one that was save
   expect tab.is_visible(notice)
   tab.click("Keep in sketch")
   expect not tab.is_visible(notice)
+}
+
+test "an older sketch opens unpinned, and mending a sketch keeps its pins" {
+  with_pin = saved_card(0, "sharp").replace(`"tuning"`, `"is_pinned":true,"tuning"`)
+  tab = open_with(saved_text([saved_card(0, "natural"), with_pin], 1))
+  expect kept(tab) == "C major scale, G major scale" and pinned(tab) == "G major scale"
 }

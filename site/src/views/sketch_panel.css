@@ -7,10 +7,10 @@ p { display: grid; place-items: center; min-height: 6.25rem; margin: 0; text-ali
 
 .cards { display: grid; grid-template-columns: repeat(auto-fill, minmax(6rem, 1fr)); gap: 0.375rem; margin: 0; padding: 0; }
 
-/* The handle, the key and the bin share the top row of a card. */
+/* The handle, the key, the pin and the bin share the top row of a card. */
 .cards :global(li) {
   display: grid;
-  grid-template: auto 1fr / 1.5rem 1fr 1.5rem;
+  grid-template: auto 1fr / 1.5rem 1fr 1.5rem 1.5rem;
   place-items: center;
   gap: 0;
   margin: 0;
@@ -20,13 +20,16 @@ p { display: grid; place-items: center; min-height: 6.25rem; margin: 0; text-ali
   background: var(--raised);
 }
 
-.cards :global(li:has([aria-pressed="true"])) { border-color: var(--gold); color: var(--gold); }
+.cards :global(li:has(.kept[aria-pressed="true"])) { border-color: var(--gold); color: var(--gold); }
 
-.kept { grid-area: 2 / 1 / 3 / 4; place-self: stretch; display: grid; justify-content: center; justify-items: center; align-content: start; gap: 0; padding: 0 0 0.25rem; }
+.kept { grid-area: 2 / 1 / 3 / 5; place-self: stretch; display: grid; justify-content: center; justify-items: center; align-content: start; gap: 0; padding: 0 0 0.25rem; }
 .kept:hover { color: var(--gold); }
 .name { font: 1.05rem/1.15 var(--font-heading); text-align: center; white-space: normal; }
 .moves, .lacks { font-size: 0.72rem; color: var(--muted-foreground); text-align: center; white-space: normal; }
 .muffle, .lacks, .unreadable { color: var(--felt); }
-.remove { display: grid; place-content: center; width: 1.5rem; height: 1.5rem; color: var(--muted-foreground); }
-.remove :global(svg) { width: 0.8rem; }
+.pin, .remove { display: grid; place-content: center; width: 1.5rem; height: 1.5rem; color: var(--muted-foreground); }
+.pin :global(svg), .remove :global(svg) { width: 0.8rem; }
+.pin { grid-column: 3; }
+.pin:hover, .pin[aria-pressed="true"] { color: var(--gold); }
+.pin[aria-pressed="true"] :global(svg) { fill: currentColor; }
 .remove:hover { color: var(--felt); }

@@ -90,6 +90,15 @@ view KeptCard(card: Card) {
   </button>
   if place < keys.numbered_cards { <kbd>"{place + 1}"</kbd> }
   <button
+    class="plain pin"
+    aria-label="Pin {@name}"
+    aria-pressed={card.is_pinned}
+    data-tip="Plan leaves a pinned card's pedals alone."
+    on.click={sketchbook.set_pin(card.id, not card.is_pinned)}
+  >
+    <Icon name={icons.pin}/>
+  </button>
+  <button
     class="plain remove"
     aria-label="Remove {@name}"
     on.click={sketchbook.remove([card], "{@name} removed")}

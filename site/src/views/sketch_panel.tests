@@ -1,6 +1,8 @@
 import random
 import test_tabs { BrowserTab, css, in_row, wait }
-import ../playing { Silent, ask, heard, kept, marked, open_harp, pedals_shown, total, tuning_name }
+import ../playing {
+  Silent, ask, heard, kept, marked, open_harp, pedals_shown, pinned, total, tuning_name,
+}
 import ../sound/speaker { Speaker }
 
 with test_tabs, Speaker = Silent {}
@@ -191,4 +193,26 @@ test "the sketch adds up its moves, and a card says what it lacks" {
 
   expect total(tab) == "18 moves" and tab.texts(css(".lacks")) == ["lacks B"]
   expect tab.texts(css(".kept:has(.lacks) .name")) == ["Cmaj7"]
+}
+
+test "a pin outlasts a reload, can be taken out, and doesn't move the pedals" {
+  tab = open_harp()
+  for name in ["E♭m7", "D♭6/9"] { tab.press_in("Pin {name}", "space") }
+  expect pedals_shown(tab) == "D♮ C♮ B♮ E♮ F♮ G♮ A♮"
+  tab.reload()
+  expect pinned(tab) == "E♭m7, D♭6/9"
+  tab.click("Pin E♭m7")
+  expect pinned(tab) == "D♭6/9"
+}
+
+test "a removed card comes back to its place with its pin, whatever was pinned meanwhile" {
+  tab = open_harp()
+  tab.click("Pin Cdim7")
+  tab.click("Remove Cdim7")
+  tab.click("Pin G♭maj7")
+  tab.click("Remove E♭m7")
+  tab.click("Pin D♭6/9")
+  undo(tab, "Cdim7 removed")
+  undo(tab, "E♭m7 removed")
+  expect kept(tab) == "G♭maj7, E♭m7, Cdim7, D♭6/9" and pinned(tab) == "G♭maj7, Cdim7, D♭6/9"
 }
