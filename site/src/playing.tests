@@ -45,7 +45,7 @@ pub fn pinned(tab: BrowserTab) -> Text {
   tab.texts(css(".cards li:has(.pin[aria-pressed=true]) .name")).join(", ")
 }
 
-pub fn total(tab: BrowserTab) -> Text { tab.texts(css(".total"))[0] }
+pub fn total(tab: BrowserTab) -> Text { tab.texts(css(".total")).join("") }
 
 // The strings are drawn only twice a second, which makes a long wait quicker.
 pub fn open_harp() -> BrowserTab {
@@ -58,6 +58,12 @@ pub fn ask(tab: BrowserTab, name: Str, then_wait: Duration = 4s) {
   tab.type("Chord name", name)
   tab.press("enter")
   wait(then_wait)
+}
+
+pub fn undo(tab: BrowserTab, notice: Str) {
+  notices = tab.texts(css("[data-kind]"))
+  place = notices.find_where(shown => shown.contains(notice)) else panic("no toast says that")
+  tab.press_in(css("[data-kind]:nth-of-type({place + 1}) button", text: "Undo"), "enter")
 }
 
 // The chart's lines, as its button copies them. The dialog has to show the same.

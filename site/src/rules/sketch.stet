@@ -3,6 +3,7 @@ import json { Json }
 import extra/sortable/moves { Move }
 import ./chords
 import ./pedals { Setting }
+import ./planning { Need }
 import ./tuning { Tuning }
 
 // Nobody could keep this many cards, so a larger id is damage, and counting on from it might
@@ -167,6 +168,40 @@ pub fn Sketch.moves_into(self, place: Size) -> Int? {
 pub fn Sketch.settings(self) -> List<Setting> { @cards.map(card => card.tuning.setting) }
 
 pub fn Sketch.total_moves(self) -> Int { pedals.moves_through(@settings()) }
+
+// A plan has to work around a card that's pinned, or whose pedals were set by hand.
+fn Card.is_fixed(self) -> Bool { @is_pinned or @tuning.chord is none }
+
+fn Card.need(self) -> Need {
+  if not @is_pinned and @tuning.chord is some(chord) {
+    :chord(chord.pitch_classes())
+  } else {
+    :fixed(@tuning.setting)
+  }
+}
+
+fn Card.with_pedals(self, setting: Setting) -> Card {
+  Card { ..self, tuning: Tuning { ..@tuning, setting } }
+}
+
+// The cards with the pedals of a best plan. It's none if they have those already.
+pub fn Sketch.planned(self) -> List<Card>? {
+  plan = try planning.better_plan(@settings(), @cards.map(card => card.need()))
+  List.filled_by(@cards.size, place => @cards[place].with_pedals(plan[place]))
+}
+
+// Carries out a plan, or undoes one, by giving each card the pedals that it has in `source`.
+pub fn Sketch.take_pedals(edit self, source: [Card]) {
+  @cards = @cards.map(card => card.with_pedals_from(source))
+}
+
+fn Card.with_pedals_from(self, source: [Card]) -> Card {
+  if @is_fixed() { return self }
+
+  // If the storage was wiped, the id may since have gone to another chord.
+  same = source.first_where(other => other.id == @id and other.tuning.chord == @tuning.chord)
+  @with_pedals(same?.tuning.setting else @tuning.setting)
+}
 
 // Every card is kept, with its pedals and its pin. If the ids are damaged, they begin again.
 pub fn Saved.mended(self) -> Sketch {

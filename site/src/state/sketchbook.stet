@@ -43,6 +43,23 @@ pub action remove(cards: List<Card>, notice: Text) {
   }
 }
 
+pub action plan() {
+  overlap if running
+
+  before = @current
+  planned = before.planned() else {
+    toasts.show("The sketch already has the best plan, so nothing changed.")
+    return
+  }
+
+  change_sketch(it => it.take_pedals(planned))
+  moves_before = before.total_moves().with_noun("move", "moves")
+  notice = "Planned: {moves_before} before, {@current.total_moves()} now"
+  if await toasts.show_with_button(notice, "Undo") {
+    change_sketch(it => it.take_pedals(before.cards))
+  }
+}
+
 fn change_sketch(change: pure fn(edit Sketch)) {
   // A sketch that played on wouldn't be the one on the screen.
   player.stop_sketch()

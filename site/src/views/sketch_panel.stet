@@ -63,6 +63,13 @@ view WholeSketch() {
   var shows_chart = false
 
   <span class="total muted">{sketchbook.current.total_moves().with_noun("move", "moves")}</span>
+  <button
+    class="small"
+    data-tip="Choose every card's pedals, for the fewest moves in all."
+    on.click={sketchbook.plan()}
+  >
+    "Plan"
+  </button>
   <button class="small ghost" on.click={@shows_chart = true}>"Chart"</button>
   if @shows_chart { <ChartDialog on.close={@shows_chart = false}/> }
 }

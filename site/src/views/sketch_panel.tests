@@ -1,7 +1,7 @@
 import random
 import test_tabs { BrowserTab, css, in_row, wait }
 import ../playing {
-  Silent, ask, heard, kept, marked, open_harp, pedals_shown, pinned, total, tuning_name,
+  Silent, ask, heard, kept, marked, open_harp, pedals_shown, pinned, total, tuning_name, undo,
 }
 import ../sound/speaker { Speaker }
 
@@ -100,12 +100,6 @@ test "a card draws its own pedals, and a click sets them" {
   expect pedals_shown(tab) == "D♯ C♮ B♯ E♭ F♯ G♭ A♮"
 }
 
-fn undo(tab: BrowserTab, notice: Str) {
-  notices = tab.texts(css("[data-kind]"))
-  place = notices.find_where(shown => shown.contains(notice)) else panic("no toast says that")
-  tab.press_in(css("[data-kind]:nth-of-type({place + 1}) button", text: "Undo"), "enter")
-}
-
 test "two removals can be undone oldest first" {
   tab = open_harp()
   tab.click("Remove E♭m7")
@@ -150,13 +144,13 @@ test "a sketch doesn't play on past a card that Undo has brought back" {
   expect tuning_name(tab) == "G♭maj7" and tab.is_visible("Play")
 }
 
-type Edit = keep | remove | clear | move | undo | change_elsewhere
+type Edit = keep | remove | clear | move | undo | change_elsewhere | pin | plan
 
 test "whatever changes the cards, the sketch that was playing stops" {
   tab = open_harp()
   tab.click("Remove E♭m7")
   tab.press_in("Play", "enter")
-  before = kept(tab)
+  before = (kept(tab), pinned(tab), total(tab))
   expect tab.is_visible("Stop")
   match each(Edit.all) {
     :keep => tab.press_in("Keep in sketch", "enter")
@@ -165,9 +159,11 @@ test "whatever changes the cards, the sketch that was playing stops" {
     :move => for key in ["space", "right", "space"] { tab.press_in("Move G♭maj7", key) }
     :undo => undo(tab, "E♭m7 removed")
     :change_elsewhere => tab.store(:unsent, "sketch", none)
+    :pin => tab.press_in("Pin Cdim7", "enter")
+    :plan => tab.press_in("Plan", "enter")
   }
 
-  expect kept(tab) != before and tab.is_visible("Play")
+  expect (kept(tab), pinned(tab), total(tab)) != before and tab.is_visible("Play")
 }
 
 test "Undo notices stay on the screen, and cover none of the sketch" {
