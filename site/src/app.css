@@ -34,7 +34,13 @@ hgroup { position: absolute; top: 0; right: 3%; display: block; text-align: righ
 h1 { margin: 0; font-size: 5.4cqw; font-weight: 400; font-style: italic; line-height: 1.1; color: var(--gold); }
 hgroup p { width: 40cqw; margin: 0.6cqw 0 0 auto; font-size: 2.1cqw; line-height: 1.35; }
 
-.desk { display: grid; grid-template-columns: minmax(0, 1fr); gap: 0.625rem; padding: max(0.75rem, 50dvh - 22.5rem) 0 0.75rem; }
+.desk { display: grid; grid-template-columns: minmax(0, 1fr); gap: 0.625rem; padding: max(0.75rem, 50dvh - 23.75rem) 0 0.75rem; }
+
+/* On a small laptop, this leaves room for the first row of cards. */
+@media (min-width: 56rem) and (max-height: 47.5rem) {
+  .desk { gap: 0.375rem; padding-top: 0.375rem; }
+  .desk :global(.panel) { gap: 0.375rem; padding-block: 0.375rem 0.5rem; }
+}
 
 @media (max-width: 56rem) {
   main { grid-template-columns: minmax(0, 1fr); gap: 0; padding: 0.75rem 0.625rem; }

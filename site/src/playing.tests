@@ -82,3 +82,8 @@ pub const sample_chart: List<Text> = [
   "3. Cdim7: left D♯ C♮ B♯; right A♮",
   "4. D♭6/9: left C♯ B♭; right F♮ G♯ A♭",
 ]
+
+pub fn type_line(tab: BrowserTab, line: Str) {
+  tab.type("Progression", line)
+  tab.press("enter")
+}

@@ -106,17 +106,28 @@ fn sounds_just(chord: Chord, setting: Setting) -> Bool {
 
 // The chords whose names begin with what was typed. One that matches in full comes first.
 pub fn matching(typed: Str) -> List<Chord> {
-  (root, rest) = read_root(typed.trim()) else return []
-
-  // Capitals don't matter, except that an M means major if it doesn't begin a word, as in CM7.
-  lower = rest.lower_ascii()
-  is_major = rest.starts_with("M") and lower.first_bytes(2) is not "ma" | "me" | "mi"
-  suffix = if is_major { "maj{lower[1..]}" } else { lower }
-
+  (root, suffix) = read_name(typed) else return []
   Kind.all
     .filter(kind => spellings(kind).any(spelling => spelling.starts_with(suffix)))
     .sorted_by(kind => not spellings(kind).has(suffix))
     .map(kind => Chord { root, kind })
+}
+
+// The chord that has just this name. A bare root is major.
+pub fn named(typed: Str) -> Chord? {
+  (root, suffix) = try read_name(typed)
+  if suffix == "" { return Chord { root, kind: :major } }
+  Chord { root, kind: try Kind.all.first_where(kind => spellings(kind).has(suffix)) }
+}
+
+// Gives a name's root, and its suffix in the form that `spellings` has.
+fn read_name(typed: Str) -> (Note, Text)? {
+  (root, rest) = try read_root(typed.trim())
+
+  // Capitals don't matter, except that an M means major if it doesn't begin a word, as in CM7.
+  lower = rest.lower_ascii()
+  is_major = rest.starts_with("M") and lower.first_bytes(2) is not "ma" | "me" | "mi"
+  (root, if is_major { "maj{lower[1..]}" } else { lower })
 }
 
 fn spellings(kind: Kind) -> List<Text> {

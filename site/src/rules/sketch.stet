@@ -1,7 +1,7 @@
 // A sketch is a row of tunings that someone has kept, to be played in order.
 import json { Json }
 import extra/sortable/moves { Move }
-import ./chords
+import ./chords { Chord }
 import ./pedals { Setting }
 import ./planning { Need }
 import ./tuning { Tuning }
@@ -188,6 +188,15 @@ fn Card.with_pedals(self, setting: Setting) -> Card {
 pub fn Sketch.planned(self) -> List<Card>? {
   plan = try planning.better_plan(@settings(), @cards.map(card => card.need()))
   List.filled_by(@cards.size, place => @cards[place].with_pedals(plan[place]))
+}
+
+// Adds these chords at the end, planned as though the earlier cards were pinned.
+pub fn Sketch.add_planned(edit self, added: [Chord]) {
+  start = @cards.size
+  needs = @settings().map(setting => Need.fixed(setting))
+    + added.map(chord => Need.chord(chord.pitch_classes()))
+  plan = planning.best_plan(needs)
+  for place, chord in added { @add(Tuning { setting: plan[start + place], chord }) }
 }
 
 // Carries out a plan, or undoes one, by giving each card the pedals that it has in `source`.

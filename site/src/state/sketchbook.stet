@@ -3,6 +3,7 @@ import storage
 import extra/sortable
 import widgets/toasts
 import ./player
+import ../rules/chords { Chord }
 import ../rules/sketch { Card, Sketch }
 
 // Earlier releases saved the sketch here, so this stands in until the first change.
@@ -23,6 +24,8 @@ pub fn keep() {
   kept = player.target
   change_sketch(it => it.add(kept))
 }
+
+pub fn add_planned(added: List<Chord>) { change_sketch(it => it.add_planned(added)) }
 
 pub fn recall(place: Int) {
   if @current.cards.get(place) is some(card) { player.change_to(card.tuning) }

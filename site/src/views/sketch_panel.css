@@ -1,7 +1,6 @@
 section:focus-visible { outline: none; }
-header { display: flex; align-items: center; gap: 0.375rem; }
-header h2 { flex: 1; white-space: nowrap; }
-.total { font-size: 0.8rem; white-space: nowrap; }
+header { display: flex; flex-wrap: wrap; align-items: baseline; gap: 0.375rem 0.625rem; }
+.buttons { display: flex; gap: 0.25rem; margin-left: auto; }
 .play { width: 4.75rem; }
 p { display: grid; place-items: center; min-height: 6.25rem; margin: 0; text-align: center; }
 

@@ -3,6 +3,7 @@ import icons { Icon }
 import extra/sortable { Sortable }
 import ./chart_dialog { ChartDialog }
 import ./diagram { Diagram }
+import ./progression_field { ProgressionField }
 import ../rules/sketch { Card }
 import ../state/keys
 import ../state/player
@@ -14,28 +15,36 @@ pub view SketchPanel() {
   <section class="panel" tabindex="-1" aria-label="Your sketch">
     <header>
       <h2>"Your sketch"</h2>
-      if not @cards.is_empty() { <WholeSketch/> }
-      <button
-        class="small ghost"
-        disabled={@cards.is_empty()}
-        on.click={sketchbook.remove(@cards, "Sketch cleared")}
-      >
-        "Clear"
-      </button>
-      <button
-        class="small primary play"
-        disabled={@cards.is_empty()}
-        on.click={
-          if player.playing is none { player.perform(:sketch(@cards)) } else { player.damp_all() }
-        }
-      >
-        if player.playing is none {
-          <Icon name={icons.play}/>"Play"
-        } else {
-          <Icon name={icons.square}/>"Stop"
-        }
-      </button>
+      if not @cards.is_empty() {
+        <span class="total muted">
+          {sketchbook.current.total_moves().with_noun("move", "moves")}
+        </span>
+      }
+      <div class="buttons">
+        if not @cards.is_empty() { <PlanAndChart/> }
+        <button
+          class="small ghost"
+          disabled={@cards.is_empty()}
+          on.click={sketchbook.remove(@cards, "Sketch cleared")}
+        >
+          "Clear"
+        </button>
+        <button
+          class="small primary play"
+          disabled={@cards.is_empty()}
+          on.click={
+            if player.playing is none { player.perform(:sketch(@cards)) } else { player.damp_all() }
+          }
+        >
+          if player.playing is none {
+            <Icon name={icons.play}/>"Play"
+          } else {
+            <Icon name={icons.square}/>"Stop"
+          }
+        </button>
+      </div>
     </header>
+    <ProgressionField/>
     if sketchbook.is_unreadable {
       <div class="unreadable" role="alert">
         "Your saved sketch couldn't be read, so this one stands in for it."
@@ -59,10 +68,9 @@ pub view SketchPanel() {
   </section>
 }
 
-view WholeSketch() {
+view PlanAndChart() {
   var shows_chart = false
 
-  <span class="total muted">{sketchbook.current.total_moves().with_noun("move", "moves")}</span>
   <button
     class="small"
     data-tip="Choose every card's pedals, for the fewest moves in all."

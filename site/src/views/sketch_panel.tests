@@ -1,7 +1,8 @@
 import random
 import test_tabs { BrowserTab, css, in_row, wait }
 import ../playing {
-  Silent, ask, heard, kept, marked, open_harp, pedals_shown, pinned, total, tuning_name, undo,
+  Silent, ask, heard, kept, marked, open_harp, pedals_shown, pinned, total, tuning_name, type_line,
+  undo,
 }
 import ../sound/speaker { Speaker }
 
@@ -144,7 +145,7 @@ test "a sketch doesn't play on past a card that Undo has brought back" {
   expect tuning_name(tab) == "G♭maj7" and tab.is_visible("Play")
 }
 
-type Edit = keep | remove | clear | move | undo | change_elsewhere | pin | plan
+type Edit = keep | remove | clear | move | undo | change_elsewhere | pin | plan | add_line
 
 test "whatever changes the cards, the sketch that was playing stops" {
   tab = open_harp()
@@ -161,6 +162,7 @@ test "whatever changes the cards, the sketch that was playing stops" {
     :change_elsewhere => tab.store(:unsent, "sketch", none)
     :pin => tab.press_in("Pin Cdim7", "enter")
     :plan => tab.press_in("Plan", "enter")
+    :add_line => type_line(tab, "C G7")
   }
 
   expect (kept(tab), pinned(tab), total(tab)) != before and tab.is_visible("Play")
@@ -211,4 +213,11 @@ test "a removed card comes back to its place with its pin, whatever was pinned m
   undo(tab, "Cdim7 removed")
   undo(tab, "E♭m7 removed")
   expect kept(tab) == "G♭maj7, E♭m7, Cdim7, D♭6/9" and pinned(tab) == "G♭maj7, Cdim7, D♭6/9"
+}
+
+test "at 1280 by 720, the sample's cards show without scrolling" {
+  tab = open_harp()
+  tab.resize(1280, 720)
+  cards = tab.bounding_box(css(".cards"))
+  expect cards.y + cards.height <= 720.0
 }

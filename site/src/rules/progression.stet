@@ -1,0 +1,18 @@
+// Reads a line of chords, such as "| Dm7 G7 | Cmaj7 |".
+import ./chords { Chord }
+
+pub data UnknownName { name: Text }
+
+// Fails with the first name that isn't a chord's.
+pub fn read(line: Str) -> List<Chord> {
+  names_in(line).map(name => chords.named(name) else fail UnknownName { name })
+}
+
+// A name may have spaces in it, as in "C major scale", so a space ends one only before a root.
+fn names_in(line: Str) -> List<Text> {
+  // A line that's pasted from a web page often has no-break spaces.
+  plain = line.replace("\u{a0}", " ").replace("\t", " ")
+  var separated = plain.replace("|", ",")
+  for letter in "ABCDEFG".chars { separated = separated.replace(" {letter}", ",{letter}") }
+  separated.split(',').list().map(name => Text(name.trim())).filter(name => name != "")
+}
