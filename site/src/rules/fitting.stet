@@ -58,6 +58,11 @@ pub fn is_allowed(note: Note, chord: [PitchClass], from: Setting) -> Bool {
   }
 }
 
+// Says whether a note is in the chord, or else its letter has to be muffled wherever its pedal is.
+pub fn is_usable(note: Note, chord: [PitchClass]) -> Bool {
+  belongs(note, chord) or not can_belong(note.letter, chord)
+}
+
 pub fn is_option(setting: Setting, chord: [PitchClass], from: Setting) -> Bool {
   claim result == every letter: Letter { is_allowed(setting.note(letter), chord, from) }
 

@@ -105,33 +105,29 @@ pub fn Setting.label(self) -> Text { pedal_order.map(letter => @note(letter).lab
 pub fn all_settings() -> List<Setting> {
   claim every setting: Setting { result.has(setting) }
 
-  settings_of_first(7)
+  settings_where(_ => true)
 }
 
-// Every way to set the first `count` letters, with the others natural.
-fn settings_of_first(count: Int) -> List<Setting> {
-  require 0 <= count <= 7
+// The settings whose seven notes are all wanted. This is much quicker than sifting all of them.
+pub fn settings_where(is_wanted: pure fn(Note) -> Bool) -> List<Setting> {
   claim every setting: Setting {
-    if setting.is_natural_from(count) { result.has(setting) }
+    result.has(setting) == every letter: Letter { is_wanted(setting.note(letter)) }
   }
+
+  settings_of_first(7, is_wanted)
+}
+
+// Every way to set the first `count` letters to wanted notes, with the others natural.
+fn settings_of_first(count: Int, is_wanted: pure fn(Note) -> Bool) -> List<Setting> {
+  require 0 <= count <= 7
 
   if count == 0 { return [Setting {}] }
   letter = Letter.all[count - 1]
-  earlier = settings_of_first(count - 1)
-  found = earlier
-    + earlier.map(setting => setting.moved_to(Note { letter, notch: :flat }))
-    + earlier.map(setting => setting.moved_to(Note { letter, notch: :sharp }))
-
-  prove every setting: Setting {
-    if setting.is_natural_from(count) { found.has(setting) }
-  } by {
-    if setting.is_natural_from(count) {
-      spec plain = setting.moved_to(Note { letter, notch: :natural })
-      prove earlier.has(plain)
-
-      // So each setting is an earlier one, with at most this pedal moved.
-      prove plain.moved_to(setting.note(letter)) == setting
-    }
+  earlier = settings_of_first(count - 1, is_wanted)
+  var found = List<Setting>()
+  for notch in [Notch.natural, Notch.flat, Notch.sharp] {
+    note = Note { letter, notch }
+    if is_wanted(note) { found += earlier.map(setting => setting.moved_to(note)) }
   }
 
   found

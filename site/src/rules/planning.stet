@@ -5,8 +5,6 @@ import ./pedals { Letter, Note, PitchClass, Setting }
 // What a card asks of a plan: just these pedals, or any that suit a chord.
 pub type Need = fixed(Setting) | chord(List<PitchClass>)
 
-const settings = pedals.all_settings()
-
 // The settings that a card could have, if the card before it allowed them.
 fn Need.choices(self) -> List<Setting> {
   match self {
@@ -16,7 +14,7 @@ fn Need.choices(self) -> List<Setting> {
 }
 
 fn choices_for(chord: [PitchClass]) -> List<Setting> {
-  usable = settings.filter(setting => fitting.is_option(setting, chord, setting))
+  usable = pedals.settings_where(note => fitting.is_usable(note, chord))
   fewest = usable.map(setting => fitting.left_out(setting, chord).size).min()
   usable.filter(setting => {
     fitting.left_out(setting, chord).size == fewest and not runs_backward(setting, chord)
