@@ -80,13 +80,6 @@ pub proof fn a_push_is_one_move(from: Setting, to: Setting, push: Note) {
     == if was_right == is_right { 0 } else if is_right { 1 } else { -1 }
 }
 
-// The moves from the first setting to the last.
-pub fn moves_through(settings: [Setting]) -> Int {
-  var moves = 0
-  for place in 1..settings.size { moves += settings[place - 1].moves_to(settings[place]) }
-  moves
-}
-
 // How many notches the pedals pass in all.
 pub fn Setting.travel_to(self, other: Setting) -> Int {
   // Each move passes one notch, or two if it's between flat and sharp.
@@ -120,19 +113,44 @@ pub fn settings_where(is_wanted: pure fn(Note) -> Bool) -> List<Setting> {
 // Every way to set the first `count` letters to wanted notes, with the others natural.
 fn settings_of_first(count: Int, is_wanted: pure fn(Note) -> Bool) -> List<Setting> {
   require 0 <= count <= 7
+  claim every setting: Setting {
+    result.has(setting) == setting.is_set_up_to(count, is_wanted)
+  }
 
   if count == 0 { return [Setting {}] }
   letter = Letter.all[count - 1]
   earlier = settings_of_first(count - 1, is_wanted)
-  var found = List<Setting>()
-  for notch in [Notch.natural, Notch.flat, Notch.sharp] {
-    note = Note { letter, notch }
-    if is_wanted(note) { found += earlier.map(setting => setting.moved_to(note)) }
+  found = [Notch.natural, Notch.flat, Notch.sharp]
+    .map(notch => Note { letter, notch })
+    .filter(note => is_wanted(note))
+    .flat_map(note => earlier.map(setting => setting.moved_to(note)))
+
+  prove every setting in earlier {
+    every notch: Notch {
+      if is_wanted(Note { letter, notch }) {
+        setting.moved_to(Note { letter, notch }).is_set_up_to(count, is_wanted)
+      }
+    }
+  }
+
+  prove every setting in found { setting.is_set_up_to(count, is_wanted) }
+  prove every setting: Setting {
+    if setting.is_set_up_to(count, is_wanted) { found.has(setting) }
+  } by {
+    if setting.is_set_up_to(count, is_wanted) {
+      spec plain = setting.moved_to(Note { letter, notch: :natural })
+      prove earlier.has(plain)
+
+      // So each setting is an earlier one, with at most this pedal moved.
+      prove plain.moved_to(setting.note(letter)) == setting
+    }
   }
 
   found
 }
 
-spec fn Setting.is_natural_from(self, first: Int) -> Bool {
-  every place in 0..7 { place < first or @notches[place] == :natural }
+spec fn Setting.is_set_up_to(self, count: Int, is_wanted: pure fn(Note) -> Bool) -> Bool {
+  every letter: Letter {
+    if Int(letter) < count { is_wanted(@note(letter)) } else { @notch(letter) == :natural }
+  }
 }

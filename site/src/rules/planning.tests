@@ -1,24 +1,23 @@
 import random
 import ./chords { Chord, Kind }
-import ./pedals { Notch }
 import ./spelling { chord, setting }
 
 fn needs_of(names: Str) -> List<Need> {
   names.split(',').list().map(name => Need.chord(chord(name).pitch_classes()))
 }
 
-fn moves_for(names: Str) -> Int { pedals.moves_through(best_plan(needs_of(names))) }
+fn moves_for(names: Str) -> Int { moves_through(best_plan(needs_of(names))) }
 
 expect best_plan([]) == [] and better_plan([], []) is none
 
 test "a glissando never runs backward, even to save a move" {
   plan = best_plan(needs_of("C major scale, F# major scale"))
-  expect plan[0] == Setting {} and pedals.moves_through(plan) == 6
+  expect plan[0] == Setting {} and moves_through(plan) == 6
 }
 
 test "the first card's muffled pedals are set for what comes later" {
   plan = best_plan(needs_of("C, Cdim7"))
-  expect plan[0] == setting("D♯ B♯ F♭") and pedals.moves_through(plan) == 3
+  expect plan[0] == setting("D♯ B♯ F♭") and moves_through(plan) == 3
 }
 
 test "B♯ and C♭ stay where they were if they're muffled" {

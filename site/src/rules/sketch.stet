@@ -88,16 +88,39 @@ pub fn Sketch.full_order(self, last_order: [Int]) -> List<Int> {
 
   var ids = @ids()
   order = last_order + ids.filter(id => not last_order.has(id))
-  for id in reverse last_order {
-    if not ids.has(id) { ids.insert(place_for(id, ids, order), id) }
+  for at in reverse 0..last_order.size {
+    invariant if follow(@ids(), whole) {
+      follow(ids, order) and every other in order {
+        ids.has(other) == (@ids().has(other) or last_order[at..].has(other))
+      }
+    }
+
+    invariant follow(@ids(), ids)
+
+    id = last_order[at]
+    if ids.has(id) { continue }
+    place = place_for(id, ids, order)
+    spec before = ids
+    ids.insert(place, id)
+    proof leaves_a_gap(before[..place], [id], before[place..], before, ids)
+    proof filters_nest(@ids(), before, ids)
   }
 
+  prove order.filter(id => @ids().has(id) or last_order.has(id)) == order
   ids
 }
 
 // Where an id goes among these, if they're to follow the order.
 fn place_for(id: Int, ids: [Int], order: [Int]) -> Size {
+  claim if follow(ids, order) and order.has(id) and not ids.has(id) {
+    result <= ids.size and follow(ids[..result] + [id] + ids[result..], order)
+  }
+
   rank = order.find(id) else order.size
+  proof if follow(ids, order) and order.has(id) and not ids.has(id) {
+    fills_its_gap(ids, order, rank)
+  }
+
   order[..rank].count(earlier => ids.has(earlier))
 }
 
@@ -120,7 +143,26 @@ pub fn Sketch.put_back(edit self, removed: [Card], last_order: [Int]) {
   claim every card in removed { @cards.any(other => other.tuning == card.tuning) }
 
   order = last_order + @ids().filter(id => not last_order.has(id))
-  for at in reverse 0..removed.size { @put_one_back(removed[at], order) }
+  for at in reverse 0..removed.size {
+    invariant if is_undisturbed {
+      follow(@ids(), order) and every card: Card {
+        @cards.has(card) == ((old @cards).has(card) or removed[at..].has(card))
+      }
+    }
+
+    invariant every i in at..removed.size { @cards.any(other => other.tuning == removed[i].tuning) }
+    invariant follow(old @cards, @cards)
+
+    spec so_far = @cards
+    @put_one_back(removed[at], order)
+    proof filters_nest(old @cards, so_far, @cards)
+  }
+
+  prove if is_undisturbed {
+    every id in order {
+      @ids().has(id) == ((old @ids()).has(id) or removed.any(card => card.id == id))
+    }
+  }
 }
 
 // Says whether each id stands for one card, which it does unless the storage was wiped.
@@ -131,11 +173,46 @@ spec fn agree_on_ids(cards: [Card]) -> Bool {
 }
 
 fn Sketch.put_one_back(edit self, card: Card, order: [Int]) {
+  spec is_id_free = every other in old @cards { other.id != card.id or other == card }
+  claim if follow(old @ids(), order) and order.has(card.id) and is_id_free {
+    follow(@ids(), order) and every other: Card {
+      @cards.has(other) == ((old @cards).has(other) or other == card)
+    }
+  }
+
+  claim every other in old @cards { @cards.has(other) }
+  claim follow(old @cards, @cards)
+  claim @cards.any(other => other.tuning == card.tuning)
+
   if @cards.has(card) { return }
   ids = @ids()
   id = if ids.has(card.id) { @next_id } else { card.id }
-  @cards.insert(place_for(card.id, ids, order), Card { ..card, id })
+  place = place_for(card.id, ids, order)
+  spec before = @cards
+  @cards.insert(place, Card { ..card, id })
   @next_id = max(@next_id, id + 1)
+  prove @ids() == ids[..place] + [id] + ids[place..]
+  proof leaves_a_gap(before[..place], [Card { ..card, id }], before[place..], before, @cards)
+}
+
+proof fn filters_nest<T: Exact>(few: [T], more: [T], items: [T]) {
+  require every item in few { more.has(item) }
+  claim items.filter(item => more.has(item)).filter(item => few.has(item))
+    == items.filter(item => few.has(item))
+
+  if items.size > 0 { filters_nest(few, more, items[..items.size - 1]) }
+}
+
+proof fn fills_its_gap(ids: [Int], order: [Int], rank: Size) {
+  require follow(ids, order) and rank < order.size and not ids.has(order[rank])
+
+  spec place = order[..rank].count(earlier => ids.has(earlier))
+  claim place <= ids.size
+  claim follow(ids[..place] + [order[rank]] + ids[place..], order)
+
+  spec after = ids[..place] + [order[rank]] + ids[place..]
+  filter_same(order[..rank], id => ids.has(id), id => after.has(id))
+  filter_same(order[rank + 1..], id => ids.has(id), id => after.has(id))
 }
 
 // The page removes one card or all of them. Undoing that gives just the cards that there would have
@@ -154,9 +231,43 @@ pub fn undo_restores(before: Sketch, first: Size, end: Size, kept_since: Tuning?
   var edited = before
   edited.remove(removed)
 
+  // Since the ids are distinct, the removal takes those cards and no others.
+  spec head = before.cards[..first]
+  spec tail = before.cards[end..]
+  prove before.cards == head + removed + tail
+  prove head.filter(card => not removed.any(other => other.id == card.id)) == head
+  prove tail.filter(card => not removed.any(other => other.id == card.id)) == tail
+  prove removed.filter(card => not removed.any(other => other.id == card.id)).is_empty()
+  prove edited.cards == head + tail
+
   if kept_since is some(kept) { edited.add(kept) }
+
+  // The cards that are left follow the full order, so `put_back` fills their gap.
+  spec left = edited.ids()
+  spec all = before.cards + added
+  spec whole = all.map(card => card.id)
+  spec new_ids = added.map(card => card.id)
+  prove edited.cards == head + tail + added
+  prove left == order[..first] + order[end..] + new_ids
+  prove (order[..first] + order[end..]).filter(id => not order.has(id)).is_empty()
+  prove new_ids.filter(id => not order.has(id)) == new_ids
+  prove with_new_ids(order, left) == whole
+  proof leaves_a_gap(order[..first], order[first..end], order[end..] + new_ids, left, whole)
+  prove agree_on_ids(edited.cards + removed)
+
   edited.put_back(removed, order)
+  prove edited.ids() == whole
+  prove every card in all { edited.cards.has(card) }
   edited.cards
+}
+
+proof fn leaves_a_gap<T: Exact>(head: [T], removed: [T], tail: [T], left: [T], whole: [T]) {
+  require whole == head + removed + tail and left == head + tail
+  require whole.all_distinct(item => item)
+  claim follow(left, whole)
+  claim whole.filter(item => left.has(item) or removed.has(item)) == whole
+
+  filter_none(removed, item => left.has(item))
 }
 
 // The pedal moves from the card before this one. It's none for the first.
@@ -167,12 +278,21 @@ pub fn Sketch.moves_into(self, place: Size) -> Int? {
 
 pub fn Sketch.settings(self) -> List<Setting> { @cards.map(card => card.tuning.setting) }
 
-pub fn Sketch.total_moves(self) -> Int { pedals.moves_through(@settings()) }
+pub fn Sketch.total_moves(self) -> Int {
+  claim result == planning.cost_of(@cards.map(card => card.tuning.setting)).0
+
+  planning.moves_through(@settings())
+}
 
 // A plan has to work around a card that's pinned, or whose pedals were set by hand.
 fn Card.is_fixed(self) -> Bool { @is_pinned or @tuning.chord is none }
 
 fn Card.need(self) -> Need {
+  claim if @is_fixed() { result == :fixed(@tuning.setting) }
+  claim if not @is_fixed() and @tuning.chord is some(asked) {
+    result == :chord(asked.pitch_classes())
+  }
+
   if not @is_pinned and @tuning.chord is some(chord) {
     :chord(chord.pitch_classes())
   } else {
@@ -184,23 +304,84 @@ fn Card.with_pedals(self, setting: Setting) -> Card {
   Card { ..self, tuning: Tuning { ..@tuning, setting } }
 }
 
+// Says whether these are the same cards in the same order, with the same chords and pins, and with
+// the same pedals wherever those were pinned or set by hand.
+spec fn are_retuned(cards: [Card], before: [Card]) -> Bool {
+  cards.size == before.size and every place, was in before {
+    cards[place].id == was.id
+      and cards[place].tuning.chord == was.tuning.chord
+      and cards[place].is_pinned == was.is_pinned
+      and if was.is_pinned or was.tuning.chord is none { cards[place] == was }
+  }
+}
+
 // The cards with the pedals of a best plan. It's none if they have those already.
 pub fn Sketch.planned(self) -> List<Card>? {
+  spec needs = @cards.map(card => card.need())
+  claim (result is none) == planning.is_best(@settings(), needs)
+  claim if result is some(cards) {
+    are_retuned(cards, @cards) and planning.is_best(cards.map(card => card.tuning.setting), needs)
+  }
+
   plan = try planning.better_plan(@settings(), @cards.map(card => card.need()))
-  List.filled_by(@cards.size, place => @cards[place].with_pedals(plan[place]))
+  cards = List.filled_by(@cards.size, place => @cards[place].with_pedals(plan[place]))
+  prove cards.map(card => card.tuning.setting) == plan
+  cards
 }
 
 // Adds these chords at the end, planned as though the earlier cards were pinned.
 pub fn Sketch.add_planned(edit self, added: [Chord]) {
+  spec count = (old @cards).size
+  claim @cards.size == count + added.size and @cards[..count] == old @cards
+  claim every place, chord in added {
+    @cards[count + place].tuning.chord == chord and not @cards[count + place].is_pinned
+  }
+
+  claim planning.is_best(
+    @settings(),
+    (old @settings()).map(setting => Need.fixed(setting))
+      + added.map(chord => Need.chord(chord.pitch_classes())),
+  )
+
   start = @cards.size
   needs = @settings().map(setting => Need.fixed(setting))
     + added.map(chord => Need.chord(chord.pitch_classes()))
   plan = planning.best_plan(needs)
-  for place, chord in added { @add(Tuning { setting: plan[start + place], chord }) }
+  for place, chord in added {
+    invariant @cards.size == start + place and @cards[..start] == old @cards
+    invariant every at in 0..place {
+      @cards[start + at].tuning == Tuning { setting: plan[start + at], chord: added[at] }
+        and not @cards[start + at].is_pinned
+    }
+
+    @add(Tuning { setting: plan[start + place], chord })
+  }
+
+  prove @settings() == plan
 }
 
 // Carries out a plan, or undoes one, by giving each card the pedals that it has in `source`.
 pub fn Sketch.take_pedals(edit self, source: [Card]) {
+  claim are_retuned(@cards, old @cards) and @next_id == old @next_id
+
+  // So a plan is carried out exactly, and so is its Undo if nothing else has happened.
+  claim if are_retuned(source, old @cards) { @cards == source }
+
+  // Otherwise each card that's still there goes by its id, and a new card is left alone.
+  claim every place, was in old @cards {
+    if not source.any(other => other.id == was.id) { @cards[place] == was }
+  }
+
+  claim if source.all_distinct(card => card.id) {
+    every place, was in old @cards {
+      every other in source {
+        if other.id == was.id and other.tuning.chord == was.tuning.chord and not was.is_fixed() {
+          @cards[place].tuning == other.tuning
+        }
+      }
+    }
+  }
+
   @cards = @cards.map(card => card.with_pedals_from(source))
 }
 
@@ -210,6 +391,15 @@ fn Card.with_pedals_from(self, source: [Card]) -> Card {
   // If the storage was wiped, the id may since have gone to another chord.
   same = source.first_where(other => other.id == @id and other.tuning.chord == @tuning.chord)
   @with_pedals(same?.tuning.setting else @tuning.setting)
+}
+
+// A planned card is never taken for a damaged one, which would cost it its chord.
+pub proof fn plans_need_no_mending(setting: Setting, chord: Chord) {
+  claim if Need.chord(chord.pitch_classes()).is_met_by(setting) {
+    Tuning { setting, chord }.suits_its_chord()
+  }
+
+  tuning.letters_speak_for_strings(setting, chord, setting)
 }
 
 // Every card is kept, with its pedals and its pin. If the ids are damaged, they begin again.
