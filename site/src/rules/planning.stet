@@ -1,58 +1,13 @@
 // Chooses the pedals for a whole progression at once.
-import ./fitting
-import ./pedals { Letter, Notch, Note, PitchClass, Setting }
+import ./choices { Demand }
+import ./pedals { Letter, Setting }
 
-// What a card asks of a plan: just these pedals, or any that suit a chord.
-pub type Need = fixed(Setting) | chord(List<PitchClass>)
-
-// A letter rings if its note is in the chord, and otherwise it's muffled.
-spec fn rings(letter: Letter, setting: Setting, chord: [PitchClass]) -> Bool {
-  chord.has(setting.note(letter).pitch_class())
-}
-
-spec fn sounds(letter: Letter, notch: Notch, setting: Setting, chord: [PitchClass]) -> Bool {
-  setting.notch(letter) == notch and rings(letter, setting, chord)
-}
-
-spec fn muffles_least(setting: Setting, chord: [PitchClass]) -> Bool {
-  every letter: Letter {
-    rings(letter, setting, chord) or every other: Setting { not rings(letter, other, chord) }
-  }
-}
-
-spec fn is_fullest(setting: Setting, chord: [PitchClass]) -> Bool {
-  every other: Setting {
-    fitting.left_out(setting, chord).size <= fitting.left_out(other, chord).size
-  }
-}
-
-spec fn runs_forward(setting: Setting, chord: [PitchClass]) -> Bool {
-  not (sounds(:b, :sharp, setting, chord) and sounds(:c, :flat, setting, chord))
-    and not (sounds(:e, :sharp, setting, chord) and sounds(:f, :flat, setting, chord))
-}
-
-pub spec fn Need.is_met_by(self, setting: Setting) -> Bool {
-  match self {
-    :fixed(fixed) => setting == fixed
-    :chord(chord) =>
-      muffles_least(setting, chord) and is_fullest(setting, chord) and runs_forward(setting, chord)
-  }
-}
-
-// A planned card moves no pedal that it muffles.
-spec fn Need.allows(self, from: Setting, to: Setting) -> Bool {
-  match self {
-    :fixed(_) => true
-    :chord(chord) => every letter: Letter {
-      rings(letter, to, chord) or from.notch(letter) == to.notch(letter)
-    }
-  }
-}
-
-pub spec fn is_plan(settings: [Setting], needs: [Need]) -> Bool {
-  settings.size == needs.size
-    and (every place in 0..needs.size { needs[place].is_met_by(settings[place]) })
-    and (every place in 1..needs.size { needs[place].allows(settings[place - 1], settings[place]) })
+pub spec fn is_plan(settings: [Setting], demands: [Demand]) -> Bool {
+  settings.size == demands.size
+    and (every place in 0..demands.size { demands[place].is_met_by(settings[place]) })
+    and (every place in 1..demands.size {
+      demands[place].allows(settings[place - 1], settings[place])
+    })
 }
 
 // The moves, the notches passed, and minus the naturals. Less is better, in that order. The first
@@ -69,9 +24,9 @@ pub spec fn cost_of(settings: [Setting]) -> (Int, Int, Int) {
   )
 }
 
-pub spec fn is_best(settings: [Setting], needs: [Need]) -> Bool {
-  is_plan(settings, needs) and every other: [Setting] {
-    if is_plan(other, needs) { cost_of(settings) <= cost_of(other) }
+pub spec fn is_best(settings: [Setting], demands: [Demand]) -> Bool {
+  is_plan(settings, demands) and every other: [Setting] {
+    if is_plan(other, demands) { cost_of(settings) <= cost_of(other) }
   }
 }
 
@@ -87,128 +42,6 @@ pub fn moves_through(settings: [Setting]) -> Int {
   }
 
   moves
-}
-
-// The settings that a card could have, if the card before it allowed them.
-fn Need.choices(self) -> List<Setting> {
-  claim every setting: Setting { result.has(setting) == @is_met_by(setting) }
-
-  match self {
-    :fixed(setting) => [setting]
-    :chord(chord) => choices_for(chord)
-  }
-}
-
-fn choices_for(chord: [PitchClass]) -> List<Setting> {
-  claim every setting: Setting {
-    result.has(setting)
-      == (muffles_least(setting, chord)
-        and is_fullest(setting, chord)
-        and runs_forward(setting, chord))
-  }
-
-  fullest_for(chord).filter(setting => not runs_backward(setting, chord))
-}
-
-fn fullest_for(chord: [PitchClass]) -> List<Setting> {
-  claim every setting: Setting {
-    result.has(setting) == (muffles_least(setting, chord) and is_fullest(setting, chord))
-  }
-
-  usable = pedals.settings_where(note => fitting.is_usable(note, chord))
-  prove every setting: Setting { usable.has(setting) == muffles_least(setting, chord) }
-  prove every other: Setting {
-    usable.has(brought_in(other, chord))
-      and fitting.left_out(brought_in(other, chord), chord).size
-        <= fitting.left_out(other, chord).size
-  } by {
-    bringing_in_loses_nothing(other, chord)
-  }
-
-  fullest = usable.min_by(setting => fitting.left_out(setting, chord).size)
-    else panic("every pedal has a usable notch")
-  prove is_fullest(fullest, chord)
-  fewest = fitting.left_out(fullest, chord).size
-  usable.filter(setting => fitting.left_out(setting, chord).size == fewest)
-}
-
-// The setting after each letter that's muffled needlessly has been brought into the chord.
-spec fn brought_in(setting: Setting, chord: [PitchClass]) -> Setting {
-  claim every letter: Letter {
-    result.notch(letter) == ringing_notch(letter, setting, chord)
-  }
-
-  Setting {
-    notches: [
-      ringing_notch(:c, setting, chord),
-      ringing_notch(:d, setting, chord),
-      ringing_notch(:e, setting, chord),
-      ringing_notch(:f, setting, chord),
-      ringing_notch(:g, setting, chord),
-      ringing_notch(:a, setting, chord),
-      ringing_notch(:b, setting, chord),
-    ],
-  }
-}
-
-spec fn ringing_notch(letter: Letter, setting: Setting, chord: [PitchClass]) -> Notch {
-  claim every other: Setting {
-    if rings(letter, other, chord) { chord.has(Note { letter, notch: result }.pitch_class()) }
-  }
-
-  if rings(letter, setting, chord) { return setting.notch(letter) }
-  Notch.all.first_where(notch => chord.has(Note { letter, notch }.pitch_class())) else :natural
-}
-
-proof fn bringing_in_loses_nothing(setting: Setting, chord: [PitchClass]) {
-  spec better = brought_in(setting, chord)
-  claim muffles_least(better, chord)
-  claim fitting.left_out(better, chord).size <= fitting.left_out(setting, chord).size
-
-  prove every letter: Letter {
-    if rings(letter, setting, chord) { better.note(letter) == setting.note(letter) }
-  }
-
-  prove every tone in chord {
-    if fitting.is_sounded(tone, setting) { fitting.is_sounded(tone, better) }
-  }
-
-  lacks_no_more(better, setting, chord)
-}
-
-proof fn lacks_no_more(better: Setting, setting: Setting, tones: [PitchClass]) {
-  require every tone in tones {
-    fitting.is_sounded(tone, better) or not fitting.is_sounded(tone, setting)
-  }
-
-  claim tones.count(tone => not fitting.is_sounded(tone, better))
-    <= tones.count(tone => not fitting.is_sounded(tone, setting))
-
-  if tones.size > 0 { lacks_no_more(better, setting, tones[..tones.size - 1]) }
-}
-
-// B♯ is above C♭, and E♯ above F♭. That does no harm if they're muffled.
-fn runs_backward(setting: Setting, chord: [PitchClass]) -> Bool {
-  claim result == not runs_forward(setting, chord)
-
-  [(Letter.b, Letter.c), (Letter.e, Letter.f)].any(((lower, upper)) => {
-    setting.notch(lower) == :sharp
-      and setting.notch(upper) == :flat
-      and chord.has(setting.note(lower).pitch_class())
-      and chord.has(setting.note(upper).pitch_class())
-  })
-}
-
-// The pedals that have to stay where the card before had them.
-fn Need.held(self, to: Setting) -> List<Letter> {
-  claim every from: Setting {
-    @allows(from, to) == result.all(letter => from.notch(letter) == to.notch(letter))
-  }
-
-  match self {
-    :fixed(_) => []
-    :chord(chord) => fitting.to_muffle(to, chord)
-  }
 }
 
 // The settings so far, with the latest outermost. Many trails share their beginnings.
@@ -273,9 +106,9 @@ fn Route.settings(self) -> List<Setting> {
 }
 
 // Each route is a plan, and for any plan, a route that ends on the same setting is no worse.
-spec fn cover(routes: [Route], needs: [Need]) -> Bool {
-  (every route in routes { is_plan(route.path(), needs) }) and every other: [Setting] {
-    if is_plan(other, needs) { is_matched(other, routes) }
+spec fn cover(routes: [Route], demands: [Demand]) -> Bool {
+  (every route in routes { is_plan(route.path(), demands) }) and every other: [Setting] {
+    if is_plan(other, demands) { is_matched(other, routes) }
   }
 }
 
@@ -285,78 +118,77 @@ spec fn is_matched(plan: [Setting], routes: [Route]) -> Bool {
   }
 }
 
-spec fn Need.can_extend(self, plan: [Setting], to: Setting) -> Bool {
-  @is_met_by(to) and @allows(plan.last() else to, to)
-}
-
-proof fn plans_grow(plan: [Setting], to: Setting, needs: [Need], need: Need) {
-  claim is_plan(plan + [to], needs + [need]) == (is_plan(plan, needs) and need.can_extend(plan, to))
+proof fn plans_grow(plan: [Setting], to: Setting, demands: [Demand], demand: Demand) {
+  claim is_plan(plan + [to], demands + [demand])
+    == (is_plan(plan, demands) and demand.can_extend(plan, to))
 }
 
 // What a plan can do next depends only on its latest setting. So at each card, it's enough to keep
 // the cheapest route to each of that card's choices.
-fn best_route(needs: [Need]) -> Route {
-  claim is_best(result.path(), needs)
+fn best_route(demands: [Demand]) -> Route {
+  claim is_best(result.path(), demands)
 
   var routes: List<Route> = [Route()]
-  for place, need in needs {
-    invariant cover(routes, needs[..place])
+  for place, demand in demands {
+    invariant cover(routes, demands[..place])
 
     spec before = routes
-    routes = extended(routes, need)
-    prove needs[..place + 1] == needs[..place] + [need]
+    routes = extended(routes, demand)
+    prove demands[..place + 1] == demands[..place] + [demand]
   }
 
   routes.min_by(route => route.cost) else panic("every card has a choice")
 }
 
-fn extended(routes: [Route], need: Need) -> List<Route> {
-  claim every needs: [Need] {
-    if cover(routes, needs) { cover(result, needs + [need]) }
+fn extended(routes: [Route], demand: Demand) -> List<Route> {
+  claim every demands: [Demand] {
+    if cover(routes, demands) { cover(result, demands + [demand]) }
   }
 
-  next = need.choices().filter_map(to => cheapest_to(to, need, routes))
-  prove every needs: [Need] {
-    if cover(routes, needs) { cover(next, needs + [need]) }
+  next = demand.choices().filter_map(to => cheapest_to(to, demand, routes))
+  prove every demands: [Demand] {
+    if cover(routes, demands) { cover(next, demands + [demand]) }
   } by {
-    if cover(routes, needs) { still_cover(routes, next, needs, need) }
+    if cover(routes, demands) { still_cover(routes, next, demands, demand) }
   }
 
   next
 }
 
-proof fn still_cover(routes: [Route], next: [Route], needs: [Need], need: Need) {
-  require cover(routes, needs)
+proof fn still_cover(routes: [Route], next: [Route], demands: [Demand], demand: Demand) {
+  require cover(routes, demands)
   require every route in next {
     route.path().last() is some(to) and any earlier in routes {
-      need.can_extend(earlier.path(), to) and route.path() == earlier.path() + [to]
+      demand.can_extend(earlier.path(), to) and route.path() == earlier.path() + [to]
     }
   }
 
   require every earlier in routes {
     every to: Setting {
-      if need.can_extend(earlier.path(), to) { is_matched(earlier.path() + [to], next) }
+      if demand.can_extend(earlier.path(), to) { is_matched(earlier.path() + [to], next) }
     }
   }
 
-  claim cover(next, needs + [need])
+  claim cover(next, demands + [demand])
 
   prove every earlier in routes {
     every to: Setting {
-      if need.can_extend(earlier.path(), to) { is_plan(earlier.path() + [to], needs + [need]) }
+      if demand.can_extend(earlier.path(), to) {
+        is_plan(earlier.path() + [to], demands + [demand])
+      }
     }
   } by {
-    plans_grow(earlier.path(), to, needs, need)
+    plans_grow(earlier.path(), to, demands, demand)
   }
 
   prove every other: [Setting] {
-    if is_plan(other, needs + [need]) { is_matched(other, next) }
+    if is_plan(other, demands + [demand]) { is_matched(other, next) }
   } by {
-    if is_plan(other, needs + [need]) {
-      spec head = other[..needs.size]
-      spec to = other[needs.size]
+    if is_plan(other, demands + [demand]) {
+      spec head = other[..demands.size]
+      spec to = other[demands.size]
       prove other == head + [to]
-      plans_grow(head, to, needs, need)
+      plans_grow(head, to, demands, demand)
       prove is_matched(head, routes)
       if routes.first_where(
         route => route.path().last() == head.last() and route.cost <= cost_of(head)
@@ -368,52 +200,52 @@ proof fn still_cover(routes: [Route], next: [Route], needs: [Need], need: Need) 
   }
 }
 
-fn cheapest_to(to: Setting, need: Need, routes: [Route]) -> Route? {
+fn cheapest_to(to: Setting, demand: Demand, routes: [Route]) -> Route? {
   claim if result is some(route) {
     any earlier in routes {
-      need.allows(earlier.path().last() else to, to) and route.path() == earlier.path() + [to]
+      demand.allows(earlier.path().last() else to, to) and route.path() == earlier.path() + [to]
     }
   }
 
   claim every earlier in routes {
-    if need.allows(earlier.path().last() else to, to) {
+    if demand.allows(earlier.path().last() else to, to) {
       result is some(route) and route.cost <= cost_of(earlier.path() + [to])
     }
   }
 
-  held = need.held(to)
+  held = demand.held(to)
   open = routes.filter(route => route.can_reach(to, held))
   (try open.min_by(route => route.cost_with(to))).then(to)
 }
 
-pub fn best_plan(needs: [Need]) -> List<Setting> {
-  claim is_best(result, needs)
+pub fn best_plan(demands: [Demand]) -> List<Setting> {
+  claim is_best(result, demands)
 
-  best_route(needs).settings()
+  best_route(demands).settings()
 }
 
 // Returns a best plan, or none if the current settings are one already.
-pub fn better_plan(current: [Setting], needs: [Need]) -> List<Setting>? {
-  require current.size == needs.size
-  claim (result is none) == is_best(current, needs)
-  claim if result is some(plan) { is_best(plan, needs) }
+pub fn better_plan(current: [Setting], demands: [Demand]) -> List<Setting>? {
+  require current.size == demands.size
+  claim (result is none) == is_best(current, demands)
+  claim if result is some(plan) { is_best(plan, demands) }
 
-  best = best_route(needs)
-  if route_along(current, needs)?.cost == best.cost { none } else { best.settings() }
+  best = best_route(demands)
+  if route_along(current, demands)?.cost == best.cost { none } else { best.settings() }
 }
 
 // This is none if the settings break a rule.
-fn route_along(current: [Setting], needs: [Need]) -> Route? {
-  require current.size == needs.size
-  claim (result is not none) == is_plan(current, needs)
+fn route_along(current: [Setting], demands: [Demand]) -> Route? {
+  require current.size == demands.size
+  claim (result is not none) == is_plan(current, demands)
   claim if result is some(route) { route.path() == current }
 
   var route = Route()
-  for place, need in needs {
-    invariant route.path() == current[..place] and is_plan(current[..place], needs[..place])
+  for place, demand in demands {
+    invariant route.path() == current[..place] and is_plan(current[..place], demands[..place])
 
     to = current[place]
-    if not (need.choices().has(to) and route.can_reach(to, need.held(to))) { return none }
+    if not (demand.choices().has(to) and route.can_reach(to, demand.held(to))) { return none }
     route = route.then(to)
   }
 

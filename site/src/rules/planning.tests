@@ -1,28 +1,29 @@
 import random
 import ./chords { Chord, Kind }
+import ./pedals { Notch, PitchClass }
 import ./spelling { chord, setting }
 
-fn needs_of(names: Str) -> List<Need> {
-  names.split(',').list().map(name => Need.chord(chord(name).pitch_classes()))
+fn demands_of(names: Str) -> List<Demand> {
+  names.split(',').list().map(name => Demand.chord(chord(name).pitch_classes()))
 }
 
-fn moves_for(names: Str) -> Int { moves_through(best_plan(needs_of(names))) }
+fn moves_for(names: Str) -> Int { moves_through(best_plan(demands_of(names))) }
 
 expect best_plan([]) == [] and better_plan([], []) is none
 
 test "a glissando never runs backward, even to save a move" {
-  plan = best_plan(needs_of("C major scale, F# major scale"))
+  plan = best_plan(demands_of("C major scale, F# major scale"))
   expect plan[0] == Setting {} and moves_through(plan) == 6
 }
 
 test "the first card's muffled pedals are set for what comes later" {
-  plan = best_plan(needs_of("C, Cdim7"))
+  plan = best_plan(demands_of("C, Cdim7"))
   expect plan[0] == setting("D♯ B♯ F♭") and moves_through(plan) == 3
 }
 
 test "B♯ and C♭ stay where they were if they're muffled" {
   crossed = setting("B♯ C♭")
-  expect best_plan([Need.fixed(crossed)] + needs_of("D"))[1] == setting("B♯ C♭ F♯ G♭")
+  expect best_plan([Demand.fixed(crossed)] + demands_of("D"))[1] == setting("B♯ C♭ F♯ G♭")
 }
 
 test "a long progression takes the moves that the ticket gives" {
@@ -67,10 +68,10 @@ fn model_choices(tones: [PitchClass]) -> List<Shifts> {
   })
 }
 
-fn model_plans(needs: [Need]) -> List<List<Shifts>> {
+fn model_plans(demands: [Demand]) -> List<List<Shifts>> {
   var plans: List<List<Shifts>> = [[]]
-  for need in needs {
-    plans = match need {
+  for demand in demands {
+    plans = match demand {
       :fixed(fixed) => plans.map(plan => plan + [shifts_of(fixed)])
       :chord(tones) => model_choices(tones).flat_map(shifts => {
         muffled = [0, 1, 2, 3, 4, 5, 6].filter(string => not rings(string, shifts[string], tones))
@@ -110,25 +111,25 @@ fn setting_of(shifts: [Int]) -> Setting {
 test "a plan is as good as any that keeps the rules, and only such a one is left alone" {
   set_time_limit(2m)
   var dice = random.new(each(0..40))
-  var needs = List<Need>()
+  var demands = List<Demand>()
   for _ in 0..=dice.below(5) {
     drawn = Chord { root: chords.roots[dice.below(12)], kind: Kind.all[dice.below(28)] }
     fixed = setting_of(all_shifts[dice.below(2187)])
-    needs.push(if dice.below(5) == 0 { :fixed(fixed) } else { :chord(drawn.pitch_classes()) })
+    demands.push(if dice.below(5) == 0 { :fixed(fixed) } else { :chord(drawn.pitch_classes()) })
   }
 
-  plans = model_plans(needs).sorted_by(plan => model_score(plan))
+  plans = model_plans(demands).sorted_by(plan => model_score(plan))
   best = model_score(plans[0])
-  planned = best_plan(needs).map(shifts_of)
+  planned = best_plan(demands).map(shifts_of)
   expect plans.has(planned) and model_score(planned) == best
 
   // These are the first plan, the last that ties with it, the next best, and one that's been bent.
   ties = plans.count(plan => model_score(plan) == best)
   var bent = planned
-  bent[dice.below(needs.size)][dice.below(7)] = dice.below(3) - 1
+  bent[dice.below(demands.size)][dice.below(7)] = dice.below(3) - 1
   for current in [plans[0], plans[ties - 1], plans[ties % plans.size], bent] {
     is_best = plans.has(current) and model_score(current) == best
-    expect better_plan(current.map(shifts => setting_of(shifts)), needs)?.map(shifts_of)
+    expect better_plan(current.map(shifts => setting_of(shifts)), demands)?.map(shifts_of)
       == if is_best { none } else { some(planned) }
   }
 }
@@ -138,9 +139,9 @@ test "every chord has a choice for each way that its muffled pedals could stand"
   set_time_limit(2m)
   root = each(chords.roots)
   for kind in Kind.all {
-    need = Need.chord(Chord { root, kind }.pitch_classes())
-    choices = need.choices()
-    held = need.held(choices[0])
+    demand = Demand.chord(Chord { root, kind }.pitch_classes())
+    choices = demand.choices()
+    held = demand.held(choices[0])
     expect Set.of(choices.map(choice => held.map(letter => choice.notch(letter)))).size
       == 3.pow(held.size)
   }

@@ -2,8 +2,9 @@
 import json { Json }
 import extra/sortable/moves { Move }
 import ./chords { Chord }
+import ./choices { Demand }
 import ./pedals { Setting }
-import ./planning { Need }
+import ./planning
 import ./tuning { Tuning }
 
 // Nobody could keep this many cards, so a larger id is damage, and counting on from it might
@@ -287,7 +288,7 @@ pub fn Sketch.total_moves(self) -> Int {
 // A plan has to work around a card that's pinned, or whose pedals were set by hand.
 fn Card.is_fixed(self) -> Bool { @is_pinned or @tuning.chord is none }
 
-fn Card.need(self) -> Need {
+fn Card.demand(self) -> Demand {
   claim if @is_fixed() { result == :fixed(@tuning.setting) }
   claim if not @is_fixed() and @tuning.chord is some(asked) {
     result == :chord(asked.pitch_classes())
@@ -317,13 +318,13 @@ spec fn are_retuned(cards: [Card], before: [Card]) -> Bool {
 
 // The cards with the pedals of a best plan. It's none if they have those already.
 pub fn Sketch.planned(self) -> List<Card>? {
-  spec needs = @cards.map(card => card.need())
-  claim (result is none) == planning.is_best(@settings(), needs)
+  spec demands = @cards.map(card => card.demand())
+  claim (result is none) == planning.is_best(@settings(), demands)
   claim if result is some(cards) {
-    are_retuned(cards, @cards) and planning.is_best(cards.map(card => card.tuning.setting), needs)
+    are_retuned(cards, @cards) and planning.is_best(cards.map(card => card.tuning.setting), demands)
   }
 
-  plan = try planning.better_plan(@settings(), @cards.map(card => card.need()))
+  plan = try planning.better_plan(@settings(), @cards.map(card => card.demand()))
   cards = List.filled_by(@cards.size, place => @cards[place].with_pedals(plan[place]))
   prove cards.map(card => card.tuning.setting) == plan
   cards
@@ -339,14 +340,14 @@ pub fn Sketch.add_planned(edit self, added: [Chord]) {
 
   claim planning.is_best(
     @settings(),
-    (old @settings()).map(setting => Need.fixed(setting))
-      + added.map(chord => Need.chord(chord.pitch_classes())),
+    (old @settings()).map(setting => Demand.fixed(setting))
+      + added.map(chord => Demand.chord(chord.pitch_classes())),
   )
 
   start = @cards.size
-  needs = @settings().map(setting => Need.fixed(setting))
-    + added.map(chord => Need.chord(chord.pitch_classes()))
-  plan = planning.best_plan(needs)
+  demands = @settings().map(setting => Demand.fixed(setting))
+    + added.map(chord => Demand.chord(chord.pitch_classes()))
+  plan = planning.best_plan(demands)
   for place, chord in added {
     invariant @cards.size == start + place and @cards[..start] == old @cards
     invariant every at in 0..place {
@@ -395,7 +396,7 @@ fn Card.with_pedals_from(self, source: [Card]) -> Card {
 
 // A planned card is never taken for a damaged one, which would cost it its chord.
 pub proof fn plans_need_no_mending(setting: Setting, chord: Chord) {
-  claim if Need.chord(chord.pitch_classes()).is_met_by(setting) {
+  claim if Demand.chord(chord.pitch_classes()).is_met_by(setting) {
     Tuning { setting, chord }.suits_its_chord()
   }
 
