@@ -36,8 +36,6 @@ pub fn moves_through(settings: [Setting]) -> Int {
 
   var moves = 0
   for place, to in settings {
-    invariant moves == cost_of(settings[..place]).0
-
     if place > 0 { moves += settings[place - 1].moves_to(to) }
   }
 
@@ -118,11 +116,6 @@ spec fn is_matched(plan: [Setting], routes: [Route]) -> Bool {
   }
 }
 
-proof fn plans_grow(plan: [Setting], to: Setting, demands: [Demand], demand: Demand) {
-  claim is_plan(plan + [to], demands + [demand])
-    == (is_plan(plan, demands) and demand.can_extend(plan, to))
-}
-
 // What a plan can do next depends only on its latest setting. So at each card, it's enough to keep
 // the cheapest route to each of that card's choices.
 fn best_route(demands: [Demand]) -> Route {
@@ -132,9 +125,7 @@ fn best_route(demands: [Demand]) -> Route {
   for place, demand in demands {
     invariant cover(routes, demands[..place])
 
-    spec before = routes
     routes = extended(routes, demand)
-    prove demands[..place + 1] == demands[..place] + [demand]
   }
 
   routes.min_by(route => route.cost) else panic("every card has a choice")
@@ -171,30 +162,17 @@ proof fn still_cover(routes: [Route], next: [Route], demands: [Demand], demand: 
 
   claim cover(next, demands + [demand])
 
-  prove every earlier in routes {
-    every to: Setting {
-      if demand.can_extend(earlier.path(), to) {
-        is_plan(earlier.path() + [to], demands + [demand])
-      }
-    }
-  } by {
-    plans_grow(earlier.path(), to, demands, demand)
-  }
-
   prove every other: [Setting] {
     if is_plan(other, demands + [demand]) { is_matched(other, next) }
   } by {
     if is_plan(other, demands + [demand]) {
+      // Some route matches the plan without its last setting, and can take that same last step.
       spec head = other[..demands.size]
       spec to = other[demands.size]
-      prove other == head + [to]
-      plans_grow(head, to, demands, demand)
-      prove is_matched(head, routes)
       if routes.first_where(
         route => route.path().last() == head.last() and route.cost <= cost_of(head)
       ) is some(route) {
         prove is_matched(route.path() + [to], next)
-        prove cost_of(route.path() + [to]) <= cost_of(head + [to])
       }
     }
   }

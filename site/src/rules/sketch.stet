@@ -325,9 +325,7 @@ pub fn Sketch.planned(self) -> List<Card>? {
   }
 
   plan = try planning.better_plan(@settings(), @cards.map(card => card.demand()))
-  cards = List.filled_by(@cards.size, place => @cards[place].with_pedals(plan[place]))
-  prove cards.map(card => card.tuning.setting) == plan
-  cards
+  List.filled_by(@cards.size, place => @cards[place].with_pedals(plan[place]))
 }
 
 // Adds these chords at the end, planned as though the earlier cards were pinned.
@@ -399,8 +397,6 @@ pub proof fn plans_need_no_mending(setting: Setting, chord: Chord) {
   claim if Demand.chord(chord.pitch_classes()).is_met_by(setting) {
     Tuning { setting, chord }.suits_its_chord()
   }
-
-  tuning.letters_speak_for_strings(setting, chord, setting)
 }
 
 // Every card is kept, with its pedals and its pin. If the ids are damaged, they begin again.

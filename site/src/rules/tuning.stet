@@ -30,7 +30,7 @@ spec fn is_option(setting: Setting, chord: Chord, from: Setting) -> Bool {
 }
 
 // The two ways of judging a setting agree, since each letter has a string in the lowest octave.
-pub proof fn letters_speak_for_strings(setting: Setting, chord: Chord, from: Setting) {
+proof fn letters_speak_for_strings(setting: Setting, chord: Chord, from: Setting) {
   claim fits(setting, chord) == fitting.fits(setting, chord.pitch_classes())
   claim is_option(setting, chord, from) == fitting.is_option(setting, chord.pitch_classes(), from)
 
