@@ -1,7 +1,8 @@
 # Seven Pedal Harp
 
 A 47-string concert harp in a web page, which synthesizes its own sound. Ask it for a chord, and it
-finds the pedals that make a whole glissando that chord, and shows each foot what to do.
+finds the pedals that make a whole glissando that chord, and shows each foot what to do. It
+can also plan the pedals of a whole progression, and write the harpist's chart.
 
 It's written in Stet, whose pages are experimental. It has been tried only in Chromium.
 
@@ -33,14 +34,15 @@ It's written in Stet, whose pages are experimental. It has been tried only in Ch
 - Plan works around pinned cards, and those that were set by hand. Pins are saved, and an older
   sketch opens unpinned.
 - **Undoing a plan** gives the cards that are still there their earlier pedals, unless they're now
-  pinned, and keeps every other edit.
+  pinned, and keeps every other edit. That holds even if a later plan has changed those pedals.
 - **A typed line** is split at commas, bar lines, and spaces before a capital A to G. Each name is a
   bare root or one that the chord field knows, in full. The chords go at the end, planned as though
   the earlier cards were pinned. If a name isn't known, nothing is added, and the page quotes it.
-- Planning, pinning and typing don't move the harp's pedals.
+- Planning, pinning and typing don't move the harp's pedals. Like any change to the cards, they stop
+  a sketch that's playing, and the feet then finish the change that they had begun.
 - **The chart** has a line for each card as it stands. The first sets all seven pedals, and the rest
   give each foot's changes. Then come the letters to muffle, and the notes that the card lacks.
-- Undo notices keep clear of the cards at 1280 by 720.
+- Undo notices show over the harp, clear of the cards. On a narrow screen they're at the top.
 
 ## The rules
 
@@ -72,13 +74,25 @@ These hold for every chord, every starting position of the pedals and every sket
 - Undo never loses or reorders the cards that are there, and the removed tunings come back. If the
   cards still follow the order that was noted at the last removal, each goes back to its place in it,
   whichever removal is undone first. Tunings that were kept since stay at the end.
-- If a saved sketch can be read at all, every card keeps its place and its pedals.
+- If a saved sketch can be read at all, every card keeps its place, its pedals and its pin.
+- A plan keeps the rules above, and no plan that keeps them takes fewer moves. Ties go to fewer notches,
+  and then to more naturals. Plan has nothing to change just when the sketch is already such a plan.
+  The sketch's total is that same count of moves.
+- Neither a plan nor its Undo loses or reorders a card, changes its chord or its pin, or changes the
+  pedals of one that's pinned or set by hand. Undo gives each other card that was there its earlier
+  pedals, and leaves newer cards alone. A planned card is never taken for a damaged one.
+- Typed chords go at the end, in order and unpinned, with the best plan that leaves the earlier cards
+  as they are.
+- Whatever the pedals were before, making the changes that are worked out for each line of the chart
+  gives exactly that card's pedals. Each foot keeps to its own side, and after the first line, no push
+  is needless. Writing those changes as text is only tested.
 
 ### Where the proofs stop
 
 - They take each chord's notes as given, and assume that working them out doesn't panic. A test
   covers that for all 28 kinds on all 21 roots.
-- They're about calls that return. Only the search is proved not to panic.
+- They're about calls that return. Only the search for one chord is proved not to panic. That a plan
+  always exists is tested, for every kind on all 12 roots and every way its muffled pedals can stand.
 - None says what a view draws, what a control asks for, or what the speaker does with a request.
 - The rules about plucking and bending don't say that any note is asked for, and rely on
   Stet's experimental model of a page.
@@ -95,9 +109,12 @@ These hold for every chord, every starting position of the pedals and every sket
   is checked after each event in the page tests.
 - **A real browser's ways.** site/test/browser.mjs tries a crash, a first tap with real audio, and
   the keys with Shift and in other alphabets.
+- **The chart's text.** A test follows the text of generated charts as a harpist would.
+- **Planning's speed.** site/test/planning.mjs types and plans 200 chords in Chromium, and allows a
+  second for each. The planner is also compared with a model that tries every plan of up to five cards.
 - Saving the sketch, opening a damaged one, and sharing it between tabs. Noting its order for Undo,
   and stopping it when it's edited.
-- The strings' absolute pitches, typed names, and which strings a pointer touches.
+- The strings' absolute pitches, typed names and lines, and which strings a pointer touches.
 
 ## Where the brief was silent
 
@@ -131,6 +148,7 @@ These hold for every chord, every starting position of the pedals and every sket
 In site/src, rules/ has the music and most of the claims, with no vars or views. sound/ makes the
 sound, state/ has what changes, and views/ draws it.
 
-The page uses Stet's look, icons, tabs, combobox, dialog, toasts, tooltips, shortcuts and
-extra/sortable. Of the shortcuts, it leaves out the command palette and lists only three keys in the
-help sheet, since the pedals' and the cards' keys are printed on the pedals and the cards.
+The page uses Stet's look, icons, tabs, combobox, dialog, toasts, tooltips, shortcuts,
+extra/sortable and extra/code_view, which shows and copies the chart. Of the shortcuts, it leaves out
+the command palette and lists only three keys in the help sheet, since the pedals' and the cards' keys
+are printed on the pedals and the cards.

@@ -32,6 +32,11 @@ pub view Help(on.close) {
         "The page tries all 2,187 settings, and of those that fit, it takes the one that moves the "
         "fewest pedals. If none fits, a ✕ marks each string to muffle."
       </p>
+      <p>
+        <strong>"Progressions. "</strong>
+        "Plan chooses the pedals of the whole sketch, for the fullest chords in the fewest moves. It "
+        "works around cards that are pinned or set by hand. Chart writes out the harpist's part."
+      </p>
       <shortcuts.Sheet commands={keys.hand_commands}/>
     </div>
     <footer><button on.click={on.close()}>"Close"</button></footer>
