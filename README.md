@@ -111,7 +111,7 @@ These hold for every chord, every starting position of the pedals and every sket
   the keys with Shift and in other alphabets.
 - **The chart's text.** A test follows the text of generated charts as a harpist would.
 - **Planning's speed.** site/test/planning.mjs types and plans 200 chords in Chromium, and allows a
-  second for each. The planner is also compared with a model that tries every plan of up to five cards.
+  second for each, in the best of three tries.
 - Saving the sketch, opening a damaged one, and sharing it between tabs. Noting its order for Undo,
   and stopping it when it's edited.
 - The strings' absolute pitches, typed names and lines, and which strings a pointer touches.
