@@ -1,5 +1,7 @@
 import test_tabs { BrowserTab, css, wait }
-import ../playing { Silent, chart, kept, open_harp, pedals_shown, sample_chart, total, type_line }
+import ../playing {
+  Silent, ask, chart, kept, open_harp, pedals_shown, sample_chart, total, tuning_name, type_line,
+}
 import ../sound/speaker { Speaker }
 
 with test_tabs, Speaker = Silent {}
@@ -83,4 +85,52 @@ test "eight typed chords take 19 moves, and lack no note" {
   type_line(tab, "Cm7 F7 Bbmaj7 Ebmaj7 Am7b5 D7 Gm G7")
   expect kept(tab) == "Cm7, F7, B♭maj7, E♭maj7, Am7♭5, D7, Gm, G7"
   expect total(tab) == "19 moves" and tab.count(css(".lacks")) == 0
+}
+
+test "dashes that stand alone separate chords, and don't make them minor" {
+  tab = open_empty()
+  type_line(tab, each("C - F - G", "| C - | F -| G -"))
+  expect kept(tab) == "C major, F major, G major" and total(tab) == "4 moves"
+
+  type_line(tab, "- | -")
+  expect complaints(tab) == []
+  expect chart(tab) == [
+    "1. C major: set D♮ C♮ B♯ | E♮ F♭ G♮ A♮; muffle D A",
+    "2. F major: right E♯ F♮; muffle D G",
+    "3. G major: left C♭ B♮; muffle E F A",
+  ]
+}
+
+test "a lone dash may be of any length, and follow any name" {
+  tab = open_empty()
+  type_line(tab, "C - G - Am - F")
+  expect kept(tab) == "C major, G major, Am, F major" and total(tab) == "6 moves"
+  tab.click("Clear")
+  type_line(tab, "Dm7 – G7 — Cmaj7")
+  expect kept(tab) == "Dm7, G7, Cmaj7" and total(tab) == "5 moves"
+  tab.click("Clear")
+  type_line(tab, "G - C - D - Em")
+  expect kept(tab) == "G major, C major, D major, Em"
+}
+
+test "any other dash is part of a name, as every dash is in the chord field" {
+  tab = open_empty()
+  type_line(tab, "C- F-7 G7")
+  expect kept(tab) == "Cm, Fm7, G7" and total(tab) == "6 moves"
+  tab.click("Clear")
+  type_line(tab, "C whole-tone - C -7")
+  expect kept(tab) == "C whole tone, Cm7"
+  ask(tab, "C -")
+  expect tuning_name(tab) == "Cm"
+}
+
+test "an unknown name is quoted with its own dashes, and without the lone ones" {
+  tab = open_harp()
+  for (line, name) in [("C - G7#9 - F", "G7#9"), ("C-F-G", "C-F-G")] {
+    type_line(tab, line)
+    expect complaints(tab) == ["“{name}” isn't a chord that this page knows, so nothing was added."]
+    expect tab.value("Progression") == line
+  }
+
+  expect chart(tab) == sample_chart
 }
