@@ -20,7 +20,7 @@ It's written in Stet, whose pages are experimental. It has been tried only in Ch
 | Work the pedals | `Q` to `U` are flat, `A` to `J` natural and `Z` to `M` sharp, in the pedals' order, D C B E F G A. Or click or drag a pedal |
 | Ask for a chord | Pick a root and then a chord, or type a name such as `F#m7b5` |
 | Build a progression | Keep tunings in the sketch, drag them into order, and press Play. `1` to `9` bring one back |
-| Type a progression | Type a line such as `Dm7 G7, Cmaj7` in the sketch's field, and press Enter |
+| Type a progression | Type a line such as `Dm7 G7, Cmaj7` or `C - F - G` in the sketch's field, and press Enter |
 | Plan its pedals | Press Plan. Pin a card first if it has to keep its pedals |
 | Write the harpist's part | Press Chart, and then Copy |
 
@@ -38,6 +38,10 @@ It's written in Stet, whose pages are experimental. It has been tried only in Ch
 - **A typed line** is split at commas, bar lines, and spaces before a capital A to G. Each name is a
   bare root or one that the chord field knows, in full. The chords go at the end, planned as though
   the earlier cards were pinned. If a name isn't known, nothing is added, and the page quotes it.
+- **A dash that stands alone** in a typed line separates chords, as a comma does. A dash is `-`, `–` or
+  `—`, and it stands alone if each side of it is a space, a comma, a bar line or an end of the line.
+  Any other dash is part of a name. So `C - F - G` is three major chords, `C-` is Cm, and `C-F-G` is
+  refused. In the chord field, `C -` is Cm.
 - Planning, pinning and typing don't move the harp's pedals. Like any change to the cards, they stop
   a sketch that's playing, and the feet then finish the change that they had begun.
 - **The chart** has a line for each card as it stands. The first sets all seven pedals, and the rest
@@ -110,11 +114,13 @@ These hold for every chord, every starting position of the pedals and every sket
 - **A real browser's ways.** site/test/browser.mjs tries a crash, a first tap with real audio, and
   the keys with Shift and in other alphabets.
 - **The chart's text.** A test follows the text of generated charts as a harpist would.
+- **How a typed line is split.** Tests compare that with a plain model of the rule, and read back
+  generated chords in every spelling, with each kind of separator.
 - **Planning's speed.** site/test/planning.mjs types and plans 200 chords in Chromium, and allows a
   second for each, in the best of three tries.
 - Saving the sketch, opening a damaged one, and sharing it between tabs. Noting its order for Undo,
   and stopping it when it's edited.
-- The strings' absolute pitches, typed names and lines, and which strings a pointer touches.
+- The strings' absolute pitches, typed names, and which strings a pointer touches.
 
 ## Where the brief was silent
 

@@ -12,7 +12,16 @@ pub fn read(line: Str) -> List<Chord> {
 fn names_in(line: Str) -> List<Text> {
   // A line that's pasted from a web page often has no-break spaces.
   plain = line.replace("\u{a0}", " ").replace("\t", " ")
-  var separated = plain.replace("|", ",")
+  var separated = lone_dashes_as_commas(plain.replace("|", ","))
   for letter in "ABCDEFG".chars { separated = separated.replace(" {letter}", ",{letter}") }
   separated.split(',').list().map(name => Text(name.trim())).filter(name => name != "")
+}
+
+// A dash that touches anything but a space or a comma is part of a name, as in "C-" or "C -7".
+fn lone_dashes_as_commas(line: Str) -> Text {
+  parts = line.split(',').list().map(part => {
+    part.split(' ').list().map(word => if word is "-" | "–" | "—" { "," } else { word }).join(" ")
+  })
+
+  parts.join(",")
 }
