@@ -1,4 +1,4 @@
-import test_tabs
+import test_tabs { css }
 import ../playing { Silent, ask, chart, open_harp, sample_chart }
 import ../sound/speaker { Speaker }
 
@@ -24,4 +24,11 @@ test "an empty sketch has no chart" {
   expect tab.is_visible("Chart")
   tab.click("Clear")
   expect not tab.is_visible("Chart")
+}
+
+test "a screen reader calls the chart a chart" {
+  tab = open_harp()
+  tab.click("Chart")
+  expect tab.name_of(css(".chart button", text: "Copy")) == "Copy chart"
+  expect tab.name_of(css(".chart [role=group]")) == "Pedal chart"
 }
