@@ -155,6 +155,7 @@ In site/src, rules/ has the music and most of the claims, with no vars or views.
 sound, state/ has what changes, and views/ draws it.
 
 The page uses Stet's look, icons, tabs, combobox, dialog, toasts, tooltips, shortcuts,
-extra/sortable and extra/code_view, which shows and copies the chart. Of the shortcuts, it leaves out
+extra/sortable and extra/code_view. The chart is code_view's `Lines` in extra/viewer_parts' frame, since
+the button of code_view's `Code` can't be named "Copy chart". Of the shortcuts, it leaves out
 the command palette and lists only three keys in the help sheet, since the pedals' and the cards' keys
 are printed on the pedals and the cards.

@@ -69,7 +69,7 @@ pub fn undo(tab: BrowserTab, notice: Str) {
 // The chart's lines, as its button copies them. The dialog has to show the same.
 pub fn chart(tab: BrowserTab) -> List<Text> {
   tab.press_in("Chart", "enter")
-  tab.press_in("Copy code", "enter")
+  tab.press_in("Copy chart", "enter")
   lines = (tab.copied() else "").lines().map(line => Text(line))
   expect tab.texts(css(".chart pre")) == [lines.join(" ")]
   tab.press("escape")
