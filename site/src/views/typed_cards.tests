@@ -1,5 +1,6 @@
 // Where the page has scrolled to once a line has been typed.
-import test_tabs { BoundingBox, css, wait }
+import random
+import test_tabs { BoundingBox, BrowserTab, css, wait }
 import ../playing { Silent, kept, open_harp, pedals_shown, type_line }
 import ../sound/speaker { Speaker }
 
@@ -25,4 +26,51 @@ test "typed cards come into view beside the whole harp, and the keyboard stays i
   wait(2s)
   expect kept(tab).ends_with("C major scale, Dm7, G7, Cmaj7, Am")
   expect pedals_shown(tab) == "D♮ C♮ B♮ E♮ F♮ G♮ A♮"
+}
+
+fn page_top(tab: BrowserTab) -> F64 { tab.bounding_box(css("main")).y }
+
+// A card that's under a notice isn't in view.
+fn top_of_view(tab: BrowserTab) -> F64 {
+  if tab.count(css(".toast")) == 0 { return 0.0 }
+  notices = tab.bounding_box(css(".toasts"))
+  is_beside = notices.x + notices.width <= tab.bounding_box(css(".cards")).x
+  if is_beside { 0.0 } else { notices.y + notices.height }
+}
+
+// Types a line of this many chords, whose cards differ in height.
+fn expect_line_to_show(tab: BrowserTab, count: Size, height: F64) {
+  names = ["Dm7", "C", "F# harmonic minor", "G7", "Bb13", "Am", "Ebdim7"]
+  tab.type("Progression", List.filled_by(count, i => names[i % names.size]).join(" "))
+  earlier = tab.count(css(".cards li"))
+  top_before = page_top(tab)
+  tab.press("enter")
+
+  added = tab.bounding_boxes(css(".cards li"))[earlier..]
+  top = top_of_view(tab)
+  expect added.size == count and tab.is_focused("Progression")
+  expect is_between(added[0], top, height)
+
+  // The page scrolls by whole pixels, so a card needs one to spare.
+  fitting = added.filter(card => card.y + card.height - added[0].y <= height - top - 1.0)
+  expect fitting.all(card => is_between(card, top, height))
+
+  scrolled = top_before - page_top(tab)
+  if added.all(card => is_between(card, top - scrolled, height - scrolled)) {
+    expect scrolled == 0.0
+  }
+}
+
+test "in any window, a line's first card shows with all that fit, and no scroll is needless" {
+  set_time_limit(2m)
+  (width, height) = each((1280, 720), (1366, 650), (1920, 1080), (800, 400), (390, 800))
+  var dice = random.new(width)
+  tab = open_harp()
+  tab.resize(width, height)
+  for most in [1, 3, 3, 12, 12, 60] { expect_line_to_show(tab, 1 + dice.below(most), F64(height)) }
+
+  // Clear leaves a notice, and no window has room for 60 cards.
+  tab.click("Clear")
+  for count in [2, 60, 1] { expect_line_to_show(tab, count, F64(height)) }
+  expect tab.count(css(".toast")) == 1
 }
