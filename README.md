@@ -42,6 +42,9 @@ It's written in Stet, whose pages are experimental. It has been tried only in Ch
   `—`, and it stands alone if each side of it is a space, a comma, a bar line or an end of the line.
   Any other dash is part of a name. So `C - F - G` is three major chords, `C-` is Cm, and `C-F-G` is
   refused. In the chord field, `C -` is Cm.
+- **Typed cards come into view.** The page scrolls just far enough to show the first new card whole,
+  and as many of the rest as fit, clear of any notice. If they all show already, nothing scrolls. The
+  keyboard stays in the field, even if a long sketch takes the field out of sight.
 - Planning, pinning and typing don't move the harp's pedals. Like any change to the cards, they stop
   a sketch that's playing, and the feet then finish the change that they had begun.
 - **The chart** has a line for each card as it stands. The first sets all seven pedals, and the rest
@@ -116,6 +119,8 @@ These hold for every chord, every starting position of the pedals and every sket
 - **The chart's text.** A test follows the text of generated charts as a harpist would.
 - **How a typed line is split.** Tests compare that with a plain model of the rule, and read back
   generated chords in every spelling, with each kind of separator.
+- **That typed cards come into view.** Tests measure them in Chromium, after short and long lines, in
+  windows of five sizes. A phone's on-screen keyboard hasn't been tried.
 - **Planning's speed.** site/test/planning.mjs types and plans 200 chords in Chromium, and allows a
   second for each, in the best of three tries.
 - Saving the sketch, opening a damaged one, and sharing it between tabs. Noting its order for Undo,

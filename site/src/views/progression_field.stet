@@ -2,7 +2,8 @@
 import ../rules/progression
 import ../state/sketchbook
 
-pub view ProgressionField() {
+// `on.add` is told how many cards a line added.
+pub view ProgressionField(on.add: Int) {
   var typed = ""
   var unknown_name: Text? = none
 
@@ -15,6 +16,7 @@ pub view ProgressionField() {
     if added.is_empty() { return }
     sketchbook.add_planned(added)
     @typed = ""
+    on.add(added.size)
   }
 
   <form on.submit={add()}>

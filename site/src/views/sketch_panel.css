@@ -17,6 +17,9 @@ p { display: grid; place-items: center; min-height: 6.25rem; margin: 0; text-ali
   border: 1px solid transparent;
   border-radius: 0.5rem;
   background: var(--raised);
+
+  /* A scroll is rounded to the nearest pixel, which would otherwise clip the card's edge. */
+  scroll-margin-block: 0.5px;
 }
 
 .cards :global(li:has(.kept[aria-pressed="true"])) { border-color: var(--gold); color: var(--gold); }

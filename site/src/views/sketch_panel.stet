@@ -1,4 +1,6 @@
 // The tunings that have been kept, as a row of cards.
+import browser
+import page
 import icons { Icon }
 import extra/sortable { Sortable }
 import ./chart_dialog { ChartDialog }
@@ -44,7 +46,7 @@ pub view SketchPanel() {
         </button>
       </div>
     </header>
-    <ProgressionField/>
+    <ProgressionField on.add={show_last_cards(value)}/>
     if sketchbook.is_unreadable {
       <div class="unreadable" role="alert">
         "Your saved sketch couldn't be read, so this one stands in for it."
@@ -66,6 +68,23 @@ pub view SketchPanel() {
       </Sortable>
     }
   </section>
+}
+
+// Scrolls no further than it takes to show these cards. If they don't all fit, the first ones show.
+action show_last_cards(count: Int) {
+  restart if running
+
+  await next_draw()
+  first = document.query_selector(".cards li:nth-last-child({count})") else return
+  last = document.query_selector(".cards li:last-child") else return
+  last.scroll_into_view(block: :nearest)
+  first.scroll_into_view(block: :nearest)
+
+  // On a narrow screen, notices cover the top of the window.
+  notices = page.rect(".toasts:has(.toast)") else return
+  list = page.rect(".cards") else return
+  covered = notices.y + notices.height - first.get_bounding_client_rect().top
+  if notices.overlaps(list) and covered > 0.0 { window.scroll_by(top: -covered.ceil()) }
 }
 
 view PlanAndChart() {
