@@ -1,7 +1,7 @@
 // The tunings that have been kept, as a row of cards.
 import browser
-import page
 import icons { Icon }
+import page
 import extra/sortable { Sortable }
 import ./chart_dialog { ChartDialog }
 import ./diagram { Diagram }
