@@ -2,7 +2,7 @@
 
 A 47-string concert harp in a web page, which synthesizes its own sound. Ask it for a chord, and it
 finds the pedals that make a whole glissando that chord, and shows each foot what to do. It
-can also plan the pedals of a whole progression, and write the harpist's chart.
+can also plan the pedals of a whole progression, try it in other keys, and write the harpist's chart.
 
 It's written in Stet, whose pages are experimental. It has been tried only in Chromium.
 
@@ -22,6 +22,7 @@ It's written in Stet, whose pages are experimental. It has been tried only in Ch
 | Build a progression | Keep tunings in the sketch, drag them into order, and press Play. `1` to `9` bring one back |
 | Type a progression | Type a line such as `Dm7 G7, Cmaj7` or `C - F - G` in the sketch's field, and press Enter |
 | Plan its pedals | Press Plan. Pin a card first if it has to keep its pedals |
+| Try another key | Press Transpose down or Transpose up, the arrows beside Plan |
 | Write the harpist's part | Press Chart, and then Copy |
 
 ## Plans, pins and the chart
@@ -35,6 +36,7 @@ It's written in Stet, whose pages are experimental. It has been tried only in Ch
   sketch opens unpinned.
 - **Undoing a plan** gives the cards that are still there their earlier pedals, unless they're now
   pinned, and keeps every other edit. That holds even if a later plan has changed those pedals.
+  A card that's now in another key is left alone, since its earlier pedals were for another chord.
 - **A typed line** is split at commas, bar lines, and spaces before a capital A to G. Each name is a
   bare root or one that the chord field knows, in full. The chords go at the end, planned as though
   the earlier cards were pinned. If a name isn't known, nothing is added, and the page quotes it.
@@ -45,8 +47,17 @@ It's written in Stet, whose pages are experimental. It has been tried only in Ch
 - **Typed cards come into view.** The page scrolls just far enough to show the first new card whole,
   and as many of the rest as fit, clear of any notice. If they all show already, nothing scrolls. The
   keyboard stays in the field, even if a long sketch takes the field out of sight.
-- Planning, pinning and typing don't move the harp's pedals. Like any change to the cards, they stop
-  a sketch that's playing, and the feet then finish the change that they had begun.
+- **Transposing** moves every card's chord by a semitone, and then plans the pedals as Plan does. It's
+  saved, with no notice and no Undo. The buttons stay where they are, and keep the keyboard.
+- The first card's new root is spelled as it is under "Ask for a chord", and every other root moves by
+  as many letters as that one did. One that would need a double flat or sharp is spelled as under "Ask
+  for a chord" too. So going back gives the same chords, though perhaps spelled another way.
+- **A card that's pinned or set by hand can't be transposed.** One has to keep its pedals, and the other
+  has no chord to move. Then nothing changes, a sketch that's playing plays on, and a notice gives the
+  first such card's number and name, and says why.
+- A removed card isn't in the sketch, so it isn't transposed. Undo brings it back as it was.
+- Planning, pinning, typing and transposing don't move the harp's pedals. Like any change to the cards,
+  they stop a sketch that's playing, and the feet then finish the change that they had begun.
 - **The chart** has a line for each card as it stands. The first sets all seven pedals, and the rest
   give each foot's changes. Then come the letters to muffle, and the notes that the card lacks.
 - Undo notices show over the harp, clear of the cards. On a narrow screen they're at the top.
