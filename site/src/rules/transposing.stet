@@ -8,7 +8,8 @@ pub table Direction | semitones: Int {
 }
 
 pub fn transposed(progression: [Chord], direction: Direction) -> List<Chord> {
-  claim is_transposed(result, progression, direction)
+  claim result.size == progression.size
+  claim every place, was in progression { is_transposed(result[place], was, direction) }
 
   first = progression.first() else return []
   new_root = listed_root(pitch_after(first.root, direction))
@@ -16,13 +17,10 @@ pub fn transposed(progression: [Chord], direction: Direction) -> List<Chord> {
   progression.map(chord => Chord { ..chord, root: moved(chord.root, direction, letters) })
 }
 
-// Each chord keeps its place and its kind, and its root moves by the same semitone.
-pub spec fn is_transposed(after: [Chord], before: [Chord], direction: Direction) -> Bool {
-  after.size == before.size and every place, was in before {
-    after[place].kind == was.kind
-      and (after[place].root.pitch_class() - was.root.pitch_class()).floor_mod(12)
-        == if direction == :up { 1 } else { 11 }
-  }
+// Says whether this is the same kind of chord, on a root that's a semitone away in that direction.
+pub spec fn is_transposed(chord: Chord, was: Chord, direction: Direction) -> Bool {
+  rise = (chord.root.pitch_class() - was.root.pitch_class()).floor_mod(12)
+  chord.kind == was.kind and rise == if direction == :up { 1 } else { 11 }
 }
 
 fn moved(root: Note, direction: Direction, letters: Int) -> Note {
