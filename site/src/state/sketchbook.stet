@@ -5,6 +5,7 @@ import widgets/toasts
 import ./player
 import ../rules/chords { Chord }
 import ../rules/sketch { Card, Sketch }
+import ../rules/transposing { Direction }
 
 // Earlier releases saved the sketch here, so this stands in until the first change.
 live earlier = storage.slot("sketch", sketch.sample())
@@ -61,6 +62,22 @@ pub action plan() {
   if await toasts.show_with_button(notice, "Undo") {
     change_sketch(it => it.take_pedals(before.cards))
   }
+}
+
+pub fn transpose(direction: Direction) {
+  if @current.first_fixed() is some(place) {
+    fixed = @current.cards[place].tuning
+    reason = if fixed.chord is none {
+      "was set by hand and has no chord to move"
+    } else {
+      "is pinned and has to keep its pedals"
+    }
+
+    toasts.show("Nothing was transposed, since card {place + 1}, {fixed.label()}, {reason}.")
+    return
+  }
+
+  change_sketch(it => it.transpose(direction))
 }
 
 fn change_sketch(change: pure fn(edit Sketch)) {

@@ -79,6 +79,6 @@ test "another setting's moves are counted from where the pedals were before the 
 test "the keyboard can reach every tooltip" {
   tab = open_harp()
   ask(tab, "F# major scale", then_wait: 0s)
-  expect tab.count(css("[data-tip]")) == 12
+  expect tab.count(css("[data-tip]")) == 14
   expect tab.count(css(`[data-tip]:not(button, [tabindex="0"])`)) == 0
 }

@@ -7,6 +7,7 @@ import ./chart_dialog { ChartDialog }
 import ./diagram { Diagram }
 import ./progression_field { ProgressionField }
 import ../rules/sketch { Card }
+import ../rules/transposing { Direction }
 import ../state/keys
 import ../state/player
 import ../state/sketchbook
@@ -23,7 +24,7 @@ pub view SketchPanel() {
         </span>
       }
       <div class="buttons">
-        if not @cards.is_empty() { <PlanAndChart/> }
+        if not @cards.is_empty() { <PlanningButtons/> }
         <button
           class="small ghost"
           disabled={@cards.is_empty()}
@@ -87,7 +88,18 @@ action show_last_cards(count: Int) {
   if notices.overlaps(list) and covered > 0.0 { window.scroll_by(top: -covered.ceil()) }
 }
 
-view PlanAndChart() {
+view TransposeButton(direction: Direction) {
+  <button
+    class="small icon"
+    aria-label="Transpose {direction.name}"
+    data-tip="Transpose {direction.name} a semitone, and plan the pedals."
+    on.click={sketchbook.transpose(direction)}
+  >
+    <Icon name={if direction == :up { icons.arrow_up } else { icons.arrow_down }}/>
+  </button>
+}
+
+view PlanningButtons() {
   var shows_chart = false
 
   <button
@@ -97,6 +109,7 @@ view PlanAndChart() {
   >
     "Plan"
   </button>
+  for direction in Direction.all { <TransposeButton direction={direction}/> }
   <button class="small ghost" on.click={@shows_chart = true}>"Chart"</button>
   if @shows_chart { <ChartDialog on.close={@shows_chart = false}/> }
 }

@@ -145,7 +145,17 @@ test "a sketch doesn't play on past a card that Undo has brought back" {
   expect tuning_name(tab) == "G♭maj7" and tab.is_visible("Play")
 }
 
-type Edit = keep | remove | clear | move | undo | change_elsewhere | pin | plan | add_line
+type Edit =
+  | keep
+  | remove
+  | clear
+  | move
+  | undo
+  | change_elsewhere
+  | pin
+  | plan
+  | add_line
+  | transpose
 
 test "whatever changes the cards, the sketch that was playing stops" {
   tab = open_harp()
@@ -163,6 +173,7 @@ test "whatever changes the cards, the sketch that was playing stops" {
     :pin => tab.press_in("Pin Cdim7", "enter")
     :plan => tab.press_in("Plan", "enter")
     :add_line => type_line(tab, "C G7")
+    :transpose => tab.press_in("Transpose up", "enter")
   }
 
   expect (kept(tab), pinned(tab), total(tab)) != before and tab.is_visible("Play")

@@ -1,0 +1,156 @@
+// Transposing, as the page offers it.
+import test_tabs { BrowserTab, css, wait }
+import ../playing {
+  Silent, chart, kept, open_harp, pedals_shown, pinned, sample_chart, total, type_line, undo,
+}
+import ../sound/speaker { Speaker }
+
+with test_tabs, Speaker = Silent {}
+
+const raised_chart: List<Text> = [
+  "1. Gmaj7: set D♮ C♭ B♮ | E♮ F♯ G♮ A♯; muffle E A",
+  "2. Em7: right F♭; muffle A",
+  "3. C♯dim7: left D♭ C♯ B♭",
+  "4. D6/9: left D♮ C♭ B♮; right G♭ A♮",
+]
+
+fn open_with_line(line: Str) -> BrowserTab {
+  tab = open_harp()
+  tab.click("Clear")
+  type_line(tab, line)
+  tab
+}
+
+fn notices(tab: BrowserTab) -> Text { tab.texts(css(".toast")).join(" | ") }
+
+test "the sample goes up a semitone and is saved, with no notice and no move of the harp's pedals" {
+  tab = open_harp()
+  tab.click("Transpose up")
+  wait(2s)
+  expect total(tab) == "9 moves" and pedals_shown(tab) == "D♮ C♮ B♮ E♮ F♮ G♮ A♮"
+  expect notices(tab) == "" and chart(tab) == raised_chart
+  tab.reload()
+  expect chart(tab) == raised_chart
+}
+
+test "transposing stops the playing, the other button goes back, and Plan has nothing to change" {
+  tab = open_harp()
+  tab.click("Play")
+  tab.click("Transpose down")
+  expect tab.is_visible("Play")
+  expect kept(tab) == "Fmaj7, Dm7, Bdim7, C6/9" and total(tab) == "10 moves"
+  tab.click("Transpose up")
+  expect kept(tab) == "F♯maj7, D♯m7, B♯dim7, C♯6/9" and total(tab) == "10 moves"
+  tab.click("Plan")
+  expect tab.is_visible("The sketch already has the best plan, so nothing changed.")
+}
+
+test "an empty sketch has neither button" {
+  tab = open_harp()
+  button = each("Transpose down", "Transpose up")
+  expect tab.is_visible(button)
+  tab.click("Clear")
+  expect not tab.is_visible(button)
+}
+
+test "Enter alone steps through all twelve keys" {
+  set_time_limit(2m)
+  tab = open_with_line("Dm7 G7 Cmaj7")
+  expect tab.count(css(".kept .muffle")) == 3
+  tab.click("Transpose up")
+  expect kept(tab) == "E♭m7, A♭7, D♭maj7" and total(tab) == "7 moves"
+  expect tab.count(css(".kept .muffle")) == 0
+  for moves in [5, 5, 6, 5, 7, 5, 6, 6, 4, 7, 5] {
+    tab.press("enter")
+    expect total(tab) == "{moves} moves" and tab.is_focused("Transpose up")
+  }
+
+  expect kept(tab) == "Dm7, G7, Cmaj7"
+}
+
+test "a typed line goes down a semitone" {
+  set_time_limit(2m)
+  tab = open_with_line("C Am F G")
+  tab.click("Transpose down")
+  expect total(tab) == "9 moves"
+  expect chart(tab) == [
+    "1. B major: set D♯ C♭ B♮ | E♭ F♯ G♭ A♭; muffle A",
+    "2. G♯m: right G♯; muffle F",
+    "3. E major: right E♮ F♭; muffle D",
+    "4. F♯ major: left D♭ C♯ B♭; right F♯ G♭ A♯; muffle E",
+  ]
+}
+
+test "no card gets a double flat or sharp for its root" {
+  set_time_limit(2m)
+  (line, button, names, moves) = each(
+    ("C Ab Bb", "Transpose up", "D♭ major, A major, C♭ major", 8),
+    ("G G#dim7 Am7", "Transpose down", "F♯ major, Gdim7, G♯m7", 9),
+  )
+
+  tab = open_with_line(line)
+  tab.click(button)
+  expect kept(tab) == names and total(tab) == "{moves} moves"
+}
+
+test "a card that was set by hand keeps the sketch in its key, until it's removed" {
+  set_time_limit(2m)
+  tab = open_harp()
+  tab.click("Keep in sketch")
+  before = chart(tab)
+  tab.click("Transpose up")
+  expect chart(tab) == before
+  expect tab.is_visible(
+    "Nothing was transposed, since card 5, C major scale, was set by hand and has no chord to move."
+  )
+
+  tab.click("Remove C major scale")
+  tab.click("Transpose up")
+  expect chart(tab) == raised_chart
+}
+
+test "a pinned card keeps the sketch in its key and playing, until it's unpinned" {
+  tab = open_harp()
+  for button in ["Pin Cdim7", "Play", "Transpose up"] { tab.click(button) }
+  expect tab.is_visible(
+    "Nothing was transposed, since card 3, Cdim7, is pinned and has to keep its pedals."
+  )
+
+  expect tab.is_visible("Stop") and tab.is_focused("Transpose up")
+  expect chart(tab) == sample_chart and pinned(tab) == "Cdim7"
+  for button in ["Pin Cdim7", "Transpose up"] { tab.click(button) }
+  expect chart(tab) == raised_chart
+}
+
+test "the notice names the first card that can't be moved, and blames a pin only if it's the cause" {
+  tab = open_harp()
+  tab.click("Keep in sketch")
+  (name, words) = each(
+    ("E♭m7", "card 2, E♭m7, is pinned"),
+    ("C major scale", "card 5, C major scale, was set by hand"),
+  )
+
+  tab.click("Pin {name}")
+  tab.click("Transpose down")
+  expect notices(tab).contains(words)
+}
+
+test "a card that was removed before transposing comes back to its place as it was" {
+  tab = open_harp()
+  tab.click("Remove E♭m7")
+  tab.click("Transpose up")
+  undo(tab, "E♭m7 removed")
+  expect kept(tab) == "Gmaj7, E♭m7, C♯dim7, D6/9"
+}
+
+test "two tabs transpose the same sketch, and each respects the other's pins and stops its playing" {
+  (first, second) = (open_harp(), open_harp())
+  second.click("Play")
+  first.click("Transpose up")
+  expect second.is_visible("Play")
+  second.click("Transpose up")
+  second.click("Pin Fm7")
+  first.click("Transpose down")
+  expect kept(first) == "A♭maj7, Fm7, Ddim7, E♭6/9" and chart(second) == chart(first)
+  expect notices(first).contains("card 2, Fm7, is pinned")
+}
