@@ -1,7 +1,12 @@
+section { align-content: start; }
 section:focus-visible { outline: none; }
 header { display: flex; flex-wrap: wrap; align-items: baseline; gap: 0.375rem 0.625rem; }
-.buttons { display: flex; gap: 0.25rem; margin-left: auto; }
+.buttons { display: flex; flex-wrap: wrap; justify-content: end; gap: 0.25rem; margin-left: auto; }
 .play { width: 4.75rem; }
+
+/* The total's digits mustn't decide whether the buttons go on the next line. */
+.total { width: 4.5rem; white-space: nowrap; }
+
 p { display: grid; place-items: center; min-height: 6.25rem; margin: 0; text-align: center; }
 
 .cards { display: grid; grid-template-columns: repeat(auto-fill, minmax(6rem, 1fr)); gap: 0.375rem; margin: 0; padding: 0; }

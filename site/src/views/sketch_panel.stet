@@ -15,7 +15,31 @@ import ../state/sketchbook
 pub view SketchPanel() {
   live cards = sketchbook.current.cards
 
-  <section class="panel" tabindex="-1" aria-label="Your sketch">
+  // Cards are shorter in some keys. If the foot of the page rose, the buttons would slide down the
+  // window, so the panel keeps the room that it has there until a card is added or removed.
+  var least_height = 0.0
+
+  fn transpose(direction: Direction) {
+    if page.rect("#sketch") is some(panel) {
+      @least_height = min(panel.height, F64(window.inner_height) - panel.y)
+    }
+
+    sketchbook.transpose(direction)
+  }
+
+  task give_room_back {
+    restart on @cards.size
+
+    @least_height = 0.0
+  }
+
+  <section
+    class="panel"
+    id="sketch"
+    tabindex="-1"
+    aria-label="Your sketch"
+    style.min-height="{@least_height}px"
+  >
     <header>
       <h2>"Your sketch"</h2>
       if not @cards.is_empty() {
@@ -24,7 +48,7 @@ pub view SketchPanel() {
         </span>
       }
       <div class="buttons">
-        if not @cards.is_empty() { <PlanningButtons/> }
+        if not @cards.is_empty() { <PlanningButtons on.transpose={transpose(value)}/> }
         <button
           class="small ghost"
           disabled={@cards.is_empty()}
@@ -88,18 +112,7 @@ action show_last_cards(count: Int) {
   if notices.overlaps(list) and covered > 0.0 { window.scroll_by(top: -covered.ceil()) }
 }
 
-view TransposeButton(direction: Direction) {
-  <button
-    class="small icon"
-    aria-label="Transpose {direction.name}"
-    data-tip="Transpose {direction.name} a semitone, and plan the pedals."
-    on.click={sketchbook.transpose(direction)}
-  >
-    <Icon name={if direction == :up { icons.arrow_up } else { icons.arrow_down }}/>
-  </button>
-}
-
-view PlanningButtons() {
+view PlanningButtons(on.transpose: Direction) {
   var shows_chart = false
 
   <button
@@ -109,7 +122,16 @@ view PlanningButtons() {
   >
     "Plan"
   </button>
-  for direction in Direction.all { <TransposeButton direction={direction}/> }
+  for direction in Direction.all {
+    <button
+      class="small icon"
+      aria-label="Transpose {direction.name}"
+      data-tip="Transpose {direction.name} a semitone, and plan the pedals."
+      on.click={on.transpose(direction)}
+    >
+      <Icon name={if direction == :up { icons.arrow_up } else { icons.arrow_down }}/>
+    </button>
+  }
   <button class="small ghost" on.click={@shows_chart = true}>"Chart"</button>
   if @shows_chart { <ChartDialog on.close={@shows_chart = false}/> }
 }
