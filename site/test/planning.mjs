@@ -1,5 +1,5 @@
 #!/usr/bin/env node
-// Plans 200 cards in the built page, and times that until the browser has drawn them.
+// Plans and transposes 200 cards in the built page, and times that until the browser has drawn them.
 import assert from "node:assert/strict"
 import { after, test } from "node:test"
 import { startBrowser } from "./support/chromium.mjs"
@@ -62,8 +62,12 @@ async function timesFor({ line, total }) {
   })
   assert.match(selected.trim().split("\n")[200], /^201\. F♯ major scale: /)
 
+  await timeOf(tab, { button: "Close" })
+  const transposing = await timeOf(tab, { button: "Transpose up" })
+  assert.equal(await tab.run(() => document.querySelectorAll(".kept .name")[200].innerText), "G major scale")
+
   await tab.close()
-  return { typing, checking, planning, charting }
+  return { typing, checking, planning, charting, transposing }
 }
 
 for (const progression of progressions) {
