@@ -37,6 +37,7 @@ It's written in Stet, whose pages are experimental. It has been tried only in Ch
 - **Undoing a plan** gives the cards that are still there their earlier pedals, unless they're now
   pinned, and keeps every other edit. That holds even if a later plan has changed those pedals.
   A card that's now in another key is left alone, since its earlier pedals were for another chord.
+  One that has come back to its key gets them, however it's now spelled.
 - **A typed line** is split at commas, bar lines, and spaces before a capital A to G. Each name is a
   bare root or one that the chord field knows, in full. The chords go at the end, planned as though
   the earlier cards were pinned. If a name isn't known, nothing is added, and the page quotes it.

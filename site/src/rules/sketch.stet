@@ -419,8 +419,13 @@ pub fn Sketch.take_pedals(edit self, source: [Card]) {
   claim if source.all_distinct(card => card.id) {
     every place, was in old @cards {
       every other in source {
-        if other.id == was.id and other.tuning.chord == was.tuning.chord and not was.is_fixed() {
-          @cards[place].tuning == other.tuning
+        if other.id == was.id and not was.is_fixed() {
+          // A card that's been transposed since never gets the pedals of another key.
+          if other.tuning.chord?.pitch_classes() == was.tuning.chord?.pitch_classes() {
+            @cards[place].tuning.setting == other.tuning.setting
+          } else {
+            @cards[place] == was
+          }
         }
       }
     }
@@ -432,8 +437,11 @@ pub fn Sketch.take_pedals(edit self, source: [Card]) {
 fn Card.with_pedals_from(self, source: [Card]) -> Card {
   if @is_fixed() { return self }
 
-  // If the storage was wiped, the id may since have gone to another chord.
-  same = source.first_where(other => other.id == @id and other.tuning.chord == @tuning.chord)
+  // The id may since have gone to another chord, if the sketch was transposed or the storage was
+  // wiped. Transposing there and back may only have changed its spelling.
+  notes = @tuning.chord?.pitch_classes()
+  same =
+    source.first_where(other => other.id == @id and other.tuning.chord?.pitch_classes() == notes)
   @with_pedals(same?.tuning.setting else @tuning.setting)
 }
 

@@ -143,6 +143,22 @@ test "a card that was removed before transposing comes back to its place as it w
   expect kept(tab) == "Gmaj7, E♭m7, C♯dim7, D6/9"
 }
 
+test "undoing an earlier plan leaves the transposed cards as they are" {
+  tab = open_harp()
+  for button in ["Plan", "Transpose up"] { tab.click(button) }
+  undo(tab, "Planned")
+  expect chart(tab) == raised_chart
+}
+
+test "back in its own key, a plan can still be undone, though the chords are spelled another way" {
+  tab = open_harp()
+  before = tab.texts(css(".kept .moves"))
+  for button in ["Plan", "Transpose up", "Transpose down"] { tab.click(button) }
+  undo(tab, "Planned")
+  expect kept(tab) == "F♯maj7, D♯m7, B♯dim7, C♯6/9"
+  expect total(tab) == "11 moves" and tab.texts(css(".kept .moves")) == before
+}
+
 test "two tabs transpose the same sketch, and each respects the other's pins and stops its playing" {
   (first, second) = (open_harp(), open_harp())
   second.click("Play")
