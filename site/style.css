@@ -22,6 +22,11 @@
   --muted-foreground: light-dark(#555, #a9b4c9);
 }
 
+/* A scroll bar that came with taller cards would push the sketch's buttons from under the pointer. */
+@media (min-width: 56rem) {
+  html { scrollbar-gutter: stable; }
+}
+
 body {
   background: radial-gradient(60rem 50rem at 26% 42%, #1b2b48, var(--night) 75%) fixed var(--night);
 }

@@ -78,3 +78,20 @@ test("on a touch screen, the first tap on a string turns the sound on", async ()
   await tab.waitUntil(() => audio.state === "running")
   await tab.close()
 })
+
+// A key whose cards are taller can make the page long enough to need a scroll bar.
+test("the Transpose buttons don't move sideways when a scroll bar comes", async () => {
+  const tab = await browser.openTab()
+  async function measureAt(height) {
+    await tab.send("Emulation.setDeviceMetricsOverride", { width: 1280, height, deviceScaleFactor: 1, mobile: false })
+    return tab.run(() => ({
+      scrolls: document.documentElement.scrollHeight > innerHeight,
+      x: document.querySelector("[aria-label='Transpose up']").getBoundingClientRect().x,
+    }))
+  }
+
+  const tall = await measureAt(1200)
+  assert.equal(tall.scrolls, false)
+  assert.deepEqual(await measureAt(600), { scrolls: true, x: tall.x })
+  await tab.close()
+})
