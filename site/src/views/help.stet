@@ -35,7 +35,9 @@ pub view Help(on.close) {
       <p>
         <strong>"Progressions. "</strong>
         "Plan chooses the pedals of the whole sketch, for the fullest chords in the fewest moves. It "
-        "works around cards that are pinned or set by hand. Chart writes out the harpist's part."
+        "works around cards that are pinned or set by hand. Chart writes out the harpist's part. "
+        "The arrows transpose the sketch by a semitone and plan it again, if no card is pinned or "
+        "set by hand."
       </p>
       <shortcuts.Sheet commands={keys.hand_commands}/>
     </div>

@@ -126,7 +126,7 @@ view PlanningButtons(on.transpose: Direction) {
     <button
       class="small icon"
       aria-label="Transpose {direction.name}"
-      data-tip="Transpose {direction.name} a semitone, and plan the pedals."
+      data-tip="Transpose {direction.name} a semitone"
       on.click={on.transpose(direction)}
     >
       <Icon name={if direction == :up { icons.arrow_up } else { icons.arrow_down }}/>
