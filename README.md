@@ -11,6 +11,9 @@ It's written in Stet, whose pages are experimental. It has been tried only in Ch
     stet prove
     stet release          # writes the site to site/dist
 
+**An open question:** should a pinned card keep a sketch from being transposed? Today it does, since
+its pedals can't sound the new chord, and going back wouldn't restore them if they were replanned.
+
 ## How to play
 
 | To | Do this |
@@ -49,7 +52,8 @@ It's written in Stet, whose pages are experimental. It has been tried only in Ch
   and as many of the rest as fit, clear of any notice. If they all show already, nothing scrolls. The
   keyboard stays in the field, even if a long sketch takes the field out of sight.
 - **Transposing** moves every card's chord by a semitone, and then plans the pedals as Plan does. It's
-  saved, with no notice and no Undo. The buttons stay where they are, and keep the keyboard.
+  saved, with no notice and no Undo. The buttons stay where they are, and keep the keyboard. To that end,
+  the sketch's panel doesn't shrink with its cards until one is added or removed.
 - The first card's new root is spelled as it is under "Ask for a chord", and every other root moves by
   as many letters as that one did. One that would need a double flat or sharp is spelled as under "Ask
   for a chord" too. So going back gives the same chords, though perhaps spelled another way.
@@ -99,7 +103,12 @@ These hold for every chord, every starting position of the pedals and every sket
   The sketch's total is that same count of moves.
 - Neither a plan nor its Undo loses or reorders a card, changes its chord or its pin, or changes the
   pedals of one that's pinned or set by hand. Undo gives each other card that was there its earlier
-  pedals, and leaves newer cards alone. A planned card is never taken for a damaged one.
+  pedals if its chord has the same notes as it had, and leaves the rest alone. A planned card is never
+  taken for a damaged one.
+- If no card is pinned or set by hand, transposing moves every card's root by the same semitone, the
+  way that was asked, and Plan then has nothing to change. Otherwise nothing changes, and the card that's
+  found to blame is the first such one. Transposing never loses or reorders a card, or changes its kind of
+  chord or its pin. A transposed card is never taken for a damaged one. Its spelling is only tested.
 - Typed chords go at the end, in order and unpinned, with the best plan that leaves the earlier cards
   as they are.
 - Whatever the pedals were before, making the changes that are worked out for each line of the chart
@@ -133,8 +142,12 @@ These hold for every chord, every starting position of the pedals and every sket
   generated chords in every spelling, with each kind of separator.
 - **That typed cards come into view.** Tests measure them in Chromium, after short and long lines, in
   windows of five sizes. A phone's on-screen keyboard hasn't been tried.
-- **Planning's speed.** site/test/planning.mjs types and plans 200 chords in Chromium, and allows a
-  second for each, in the best of three tries.
+- **How transposed roots are spelled.** A test compares every pair of the 21 roots, up and down, with a
+  plain model of the rule.
+- **That the Transpose buttons stay where they are.** Tests measure them in Chromium as the total loses
+  a digit, as the cards change in height at the foot of the page, and when a scroll bar comes.
+- **Planning's speed.** site/test/planning.mjs types, plans and transposes 200 chords in Chromium, and
+  allows a second for each, in the best of three tries.
 - Saving the sketch, opening a damaged one, and sharing it between tabs. Noting its order for Undo,
   and stopping it when it's edited.
 - The strings' absolute pitches, typed names, and which strings a pointer touches.
