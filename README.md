@@ -73,57 +73,75 @@ its pedals can't sound the new chord, and going back wouldn't restore them if th
 
 These hold for every chord, every starting position of the pedals and every sketch.
 
+**Pedals and chords**
+
 - A pedal shifts every string of its letter by the same whole number of semitones, and no other string.
 - A change counts one move for each pedal that has to go to another notch.
-- The search always has an answer. If any setting puts every string in the chord, the chosen one
-  does, and no such setting takes fewer pedal moves. Ties go to the setting that leaves out fewer of
-  the chord's notes, and then to the one that passes fewer notches.
+- Asking for a chord always finds a setting. If any setting fits, with every string in the chord, the
+  chosen one does, and none that fits takes fewer moves. Ties go to the setting that lacks fewer of the
+  chord's notes, and then to the one that passes fewer notches.
 - The strings to muffle are exactly those outside the chord. The search leaves a letter to be muffled
   only if no setting could bring it in, and doesn't move that pedal.
-- The quick check behind "needs muffling" agrees with the search.
+- A chord is marked "needs muffling" just when no setting fits it.
 - The notes that a setting is said to lack are exactly those of the chord that no string sounds.
-- A chord's list of settings has just those that fit, or else those that muffle only what they must
-  and leave those pedals alone, with the best first. A fuller setting is offered just when one of them
-  lacks fewer notes, and it's the nearest of the fullest.
+- A chord's list of settings has exactly those that fit. If none fits, it has those that muffle only
+  what they must, and don't move a muffled pedal. The best comes first.
+- A fuller setting is offered just when one in that list lacks fewer notes. Of those that lack the
+  fewest, it's the one with the fewest moves.
 - Three pedals are on the left, and four on the right. The footwork keeps each foot to its own side,
-  wastes no move, and always ends, at the chosen setting.
+  wastes no move, and ends at the chosen setting.
 - Whenever the feet are at rest, the pedals are at the tuning that the page names, and the marked
-  strings are exactly those outside its chord. Pedals that were set by hand get a chord's name only
-  if they sound exactly its notes, and always get one if a chord on the buttons has just those notes.
-- The speaker is only ever asked to pluck a string at its pedal's pitch, and never a muffled one.
-  It's only asked to bend a string to its pedal's new pitch.
-- No two cards share an id. Keeping, reordering and removing a card lose no other, and a card that's
-  moved lands where it was dropped.
-- Undo never loses or reorders the cards that are there, and the removed tunings come back. If the
-  cards still follow the order that was noted at the last removal, each goes back to its place in it,
-  whichever removal is undone first. Tunings that were kept since stay at the end.
-- If a saved sketch can be read at all, every card keeps its place, its pedals and its pin.
-- A plan keeps the rules above, and no plan that keeps them takes fewer moves. Ties go to fewer notches,
-  and then to more naturals. Plan has nothing to change just when the sketch is already such a plan.
-  The sketch's total is that same count of moves.
-- Neither a plan nor its Undo loses or reorders a card, changes its chord or its pin, or changes the
-  pedals of one that's pinned or set by hand. Undo gives each other card that was there its earlier
-  pedals if its chord has the same notes as it had, and leaves the rest alone. A planned card is never
-  taken for a damaged one.
-- If no card is pinned or set by hand, transposing moves every card's root by the same semitone, the
-  way that was asked, and Plan then has nothing to change. Otherwise nothing changes, and the card that's
-  found to blame is the first such one. Transposing never loses or reorders a card, or changes its kind of
-  chord or its pin. A transposed card is never taken for a damaged one. Its spelling is only tested.
-- Typed chords go at the end, in order and unpinned, with the best plan that leaves the earlier cards
-  as they are.
-- Whatever the pedals were before, making the changes that are worked out for each line of the chart
-  gives exactly that card's pedals. Each foot keeps to its own side, and after the first line, no push
-  is needless. Writing those changes as text is only tested.
+  strings are exactly those outside its chord.
+- Pedals that were set by hand get a chord's name only if they sound exactly its notes. They always
+  get one if a chord on the buttons has just those notes.
+- A string is only ever plucked at its pedal's pitch, or bent to its pedal's new pitch. A marked string
+  is never plucked while "Muffle them" is on.
+
+**The sketch**
+
+- No two cards share an id. Keeping, moving or removing a card loses no other, and a card that's moved
+  lands where it was dropped.
+- Undoing a removal never loses or reorders the cards that are there. The removed cards come back to
+  their places, whichever removal is undone first, and newer cards stay at the end.
+- Less is proved if the cards were reordered, or the storage was wiped, before that Undo. Then some card
+  has each removed one's chord and pedals, but it may not be in its old place.
+- If a saved sketch can be read at all, every card keeps its place, its pedals and its pin. A damaged
+  card may lose its chord, but one that Plan or Transpose made is never taken for damaged.
+
+**Plans, transposing and the chart**
+
+- A plan keeps the rules for Plan under "Plans, pins and the chart", and no plan that keeps them takes
+  fewer moves. Ties go to fewer notches, and then to more naturals. The sketch's total counts those moves.
+- Plan has nothing to change just when the sketch is already such a plan.
+- Neither a plan nor its Undo loses or reorders a card, or changes its chord or its pin. Nor does either
+  change the pedals of a card that's pinned or set by hand.
+- Undoing a plan gives each other card its earlier pedals. It leaves alone a card that's new since the
+  plan, or that's now in another key.
+- Transposing moves every card's root by a semitone, the way that was asked, and Plan then has nothing
+  to change. If any card is pinned or set by hand, nothing changes, and the notice is about the first
+  such card.
+- Transposing never loses or reorders a card, or changes its kind of chord or its pin. How the new roots
+  are spelled is only tested.
+- The chords that are read from a typed line go at the end, in order and unpinned, with the best plan
+  that leaves the earlier cards as they are.
+- Wherever the pedals begin, following the chart's changes gives exactly each card's pedals. Each foot
+  keeps to its own side, and after the first line, no push is needless. Writing those changes as text is
+  only tested.
 
 ### Where the proofs stop
 
+- They don't say that a typed name is read as the chord that was meant. That's only tested, and
+  REVIEWS.md has names that are misread.
 - They take each chord's notes as given, and assume that working them out doesn't panic. A test
   covers that for all 28 kinds on all 21 roots.
-- They're about calls that return. Only the search for one chord is proved not to panic. That a plan
-  always exists is tested, for every kind on all 12 roots and every way its muffled pedals can stand.
+- They say what the answer is if one comes, and not how long it takes. Only the search for one chord is
+  proved not to panic. That a plan always exists is tested, for every kind on all 12 roots and every way
+  its muffled pedals can stand.
+- The rules about cards cover one change to one sketch. They don't cover saving it, sharing it between
+  tabs, or the page's remembering the cards' order for Undo.
 - None says what a view draws, what a control asks for, or what the speaker does with a request.
-- The rules about plucking and bending don't say that any note is asked for, and rely on
-  Stet's experimental model of a page.
+- The rule about plucking and bending is about what the speaker is asked to do. A silent harp would
+  keep it, and it relies on Stet's experimental model of a page.
 
 ### Only tested
 
