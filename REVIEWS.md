@@ -58,3 +58,55 @@ Each of these was seen, and README.md allows it or leaves it open.
   in and the page says so. The old text is kept, but the page has no way to get it back.
 - **Is it all right to lose a change between two tabs?** A script pressed Keep in both at the same moment, 20
   times. Only 20 of the 40 cards were kept. A person could hardly do that.
+
+## 2027-01-08, a second review, at dddcc88
+
+The code is the same as in the review above, so its bugs and questions still stand.
+
+### What was tried
+
+This one looked at the hands, the feet and the sound, on the built page in Chromium. Touch screens were emulated.
+
+- All 47 strings at all three notches, measured from the samples. Each was in tune. Repeated wild sweeps in
+  four tunings didn't clip, and 900 sweeps in a row didn't slow the page. No note of a first sweep was lost.
+- Clicking, tapping and dragging pedals, their arrow keys, a click during footwork, and two fingers at once.
+- Moving cards by the mouse, the keys and the handle, double clicks, and `Esc` in Help and Chart.
+- All 336 chord buttons in windows of eleven sizes, and high contrast. Of 180 "Add" buttons, none lost a note.
+- Six crashes, a change straight after one, Back, a frozen tab, and storage that's blocked. No card was lost.
+- Pin, Remove, Clear, Undo and Play on 1,000 cards. The slowest was undoing Clear, at 1.6 s.
+- About 70 more odd chord names, and 1,350 random clicks, keys and drags. Nothing panicked.
+
+### Bugs, worst first
+
+Neither loses a card, and both go right at the second try.
+
+1. **On a phone that's 360 wide, a pedal that's dragged up jumps back, and the chord is lost.**
+   - Input: a first visit at 360 by 800, by touch. Tap the root C and then C major, and let the feet finish.
+     Drag the G pedal from the middle of its natural notch to the middle of its flat notch, and let go.
+   - Right answer: G♭, as at 375 and 390 wide. README.md says "click or drag a pedal".
+   - What it did: the pedal touched G♭, all the pedals jumped up by 23 pixels under the finger, and it ended at
+     **G♮**. So no pedal had changed, but the marks on D and A were gone, and C major had become C6/9. From all
+     natural, 72 of the 336 chord buttons shift the pedals like that at 360 wide, and 175 do at 344. At 320,
+     after Csus2, the same drag upward passes through G♯.
+
+2. **After a click on a card's handle, a click in a field doesn't take the keyboard, and typing moves the pedals.**
+   - Input: a first visit. Click the six dots of G♭maj7 once, without dragging. Click the sketch's field, type
+     `Cm7 Bb Eb`, and press Enter.
+   - Right answer: three cards are added. README.md says that typing doesn't move the harp's pedals.
+   - What it did: the keyboard stayed on the handle, the field stayed empty, and nothing was added. The harp
+     went to **B♭, F♯ and A♯**. Pedals that had been set by hand would be lost that way, with no Undo. The chord
+     field does the same, and so does a tap. A real drag of the card doesn't cause it.
+
+### For the owner to decide
+
+Each of these was seen, and README.md allows it or leaves it open.
+
+- **Should a card that's picked up look picked up?** After a click on its handle, it has only a faint black
+  shadow on the dark panel. Twenty seconds later, a click on Cdim7 didn't play that card. It reordered the
+  sketch to E♭m7, Cdim7, G♭maj7 and D♭6/9, with no notice and no Undo.
+- **Is `C(9)` a ninth, or an added ninth?** It gives C9, with a B♭, and `Am(9)` gives Am9. Many charts write
+  those for Cadd9 and Am(add9), which have no seventh. The first review's bug 1 is about parentheses too.
+- **Should a swipe that starts on a pedal scroll the page?** On a phone, the pedals lie between the harp and
+  the chords. Swiping up from the G pedal after C major scrolls nothing, sets G♭ and lifts the marks.
+- **Does the page have to fit at 320 wide?** It scrolled sideways after 37 of the 336 chord buttons, pressed
+  in order. It never did at 344 or wider.
