@@ -77,6 +77,17 @@ test "a name that isn't a chord gets a hint, and typing it moves no pedal" {
   expect pedals_shown(tab) == "D♮ C♮ B♮ E♮ F♮ G♮ A♮" and heard() == []
 }
 
+test "a name whose flat is parted from its letter offers no chord" {
+  tab = open_harp()
+  tab.type("Chord name", "Gb(9)")
+  expect tab.count(role(:option)) == 1
+  tab.type("Chord name", "G(b9)")
+  expect tab.count(role(:option)) == 0
+  tab.press("enter")
+  wait(2s)
+  expect pedals_shown(tab) == "D♮ C♮ B♮ E♮ F♮ G♮ A♮"
+}
+
 test "footwork that's interrupted is finished at once" {
   (key, expected) = each(
     ("escape", "D♯ C♮ B♯ E♭ F♯ G♭ A♮"),

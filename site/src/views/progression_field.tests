@@ -134,3 +134,21 @@ test "an unknown name is quoted with its own dashes, and without the lone ones" 
 
   expect chart(tab) == sample_chart
 }
+
+test "a name whose flat or sharp is parted from its letter adds nothing, and is quoted" {
+  set_time_limit(2m)
+  tab = open_harp()
+  whole = ["E(#9)", "D(♭13)", "G♮♭9", "G b9", "F #m"].map(name => (name, name))
+  for (line, name) in [("Dm7 G(b9) Cm", "G(b9)"), ("D bm G A", "D bm")] + whole {
+    type_line(tab, line)
+    expect complaints(tab) == ["“{name}” isn't a chord that this page knows, so nothing was added."]
+  }
+
+  expect chart(tab) == sample_chart
+}
+
+test "anywhere else in a name, spaces and parentheses don't matter" {
+  tab = open_empty()
+  type_line(tab, "G7(b9) Am7(b5) Gb(9) G7 b9, d, bm, Bb major scale, C(9)")
+  expect kept(tab) == "G7♭9, Am7♭5, G♭9, G7♭9, D major, Bm, B♭ major scale, C9"
+}
