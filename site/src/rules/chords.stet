@@ -104,8 +104,17 @@ fn sounds_just(chord: Chord, setting: Setting) -> Bool {
   wanted.all(tone => sounded.has(tone)) and sounded.all(tone => wanted.has(tone))
 }
 
+// Says whether this is the name's letter, with any flat or sharp that comes straight after that.
+spec fn begins_with_root(name: Str, root: Note) -> Bool {
+  name.first_bytes(1).lower_ascii() == root.letter.name
+    and (root.notch == :flat) == (name[1..].starts_with("b") or name[1..].starts_with("♭"))
+    and (root.notch == :sharp) == (name[1..].starts_with("#") or name[1..].starts_with("♯"))
+}
+
 // The chords whose names begin with what was typed. One that matches in full comes first.
 pub fn matching(typed: Str) -> List<Chord> {
+  claim every chord in result { begins_with_root(typed.trim(), chord.root) }
+
   (root, suffix) = read_name(typed) else return []
   Kind.all
     .filter(kind => spellings(kind).any(spelling => spelling.starts_with(suffix)))
@@ -115,6 +124,8 @@ pub fn matching(typed: Str) -> List<Chord> {
 
 // The chord that has just this name. A bare root is major.
 pub fn named(typed: Str) -> Chord? {
+  claim if result is some(chord) { begins_with_root(typed.trim(), chord.root) }
+
   (root, suffix) = try read_name(typed)
   if suffix == "" { return Chord { root, kind: :major } }
   Chord { root, kind: try Kind.all.first_where(kind => spellings(kind).has(suffix)) }

@@ -50,6 +50,24 @@ test "names can be typed in the usual ways" {
     == "B♭ major B major B♭m7♭5 Cmaj7 Cm7 Cmaj7 F♯dim7 Em7♭5 G7♭9 C major Dsus4"
 }
 
+test "a space, a parenthesis or a natural sign matters only between a letter and its sign" {
+  filler = each(" ", "(", ")", "♮", " (♮")
+  for root in ["G", "Gb", "G♭", "f#", "F♯", "b", "bb"] {
+    for suffix in Kind.all.flat_map(spellings) + ["", "M7", "b9", "#9", "7♭9"] {
+      name = "{root}{suffix}"
+      signs = name.chars.list().map(sign => "{sign}")
+      for at in 1..=signs.size {
+        typed = "{signs[..at].join("")}{filler}{signs[at..].join("")}"
+        if at == 1 and signs.size > 1 and ["b", "♭", "#", "♯"].has(signs[1]) {
+          expect (typed, named(typed), matching(typed)) == (typed, none, [])
+        } else {
+          expect (typed, named(typed), matching(typed)) == (typed, named(name), matching(name))
+        }
+      }
+    }
+  }
+}
+
 test "a major chord that the page doesn't have isn't taken for a minor one" {
   expect matching(each("CM11", "CM7b5")) == []
 }
