@@ -44,6 +44,9 @@ its pedals can't sound the new chord, and going back wouldn't restore them if th
 - **A typed line** is split at commas, bar lines, and spaces before a capital A to G. Each name is a
   bare root or one that the chord field knows, in full. The chords go at the end, planned as though
   the earlier cards were pinned. If a name isn't known, nothing is added, and the page quotes it.
+- **A flat or sharp belongs to the root** only if it comes straight after the letter, in both fields. If
+  a space, a parenthesis or a natural sign stands between them, as in `G(b9)` or `D bm`, the name isn't
+  known. Anywhere else in a name those are passed over, so `G7(b9)` is G7♭9, and `C(9)` is C9.
 - **A dash that stands alone** in a typed line separates chords, as a comma does. A dash is `-`, `–` or
   `—`, and it stands alone if each side of it is a space, a comma, a bar line or an end of the line.
   Any other dash is part of a name. So `C - F - G` is three major chords, `C-` is Cm, and `C-F-G` is
@@ -94,6 +97,8 @@ These hold for every chord, every starting position of the pedals and every sket
   strings are exactly those outside its chord.
 - Pedals that were set by hand get a chord's name only if they sound exactly its notes. They always
   get one if a chord on the buttons has just those notes.
+- A typed name that's accepted, or that the chord field offers chords for, has the root that it begins
+  with: its letter, and any flat or sharp straight after that.
 - A string is only ever plucked at its pedal's pitch, or bent to its pedal's new pitch. A marked string
   is never plucked while "Muffle them" is on.
 
@@ -130,8 +135,8 @@ These hold for every chord, every starting position of the pedals and every sket
 
 ### Where the proofs stop
 
-- They don't say that a typed name is read as the chord that was meant. That's only tested, and
-  REVIEWS.md has names that are misread.
+- Of a typed name, they cover only the root. Which names are accepted, and as what kind of chord, is only
+  tested.
 - They take each chord's notes as given, and assume that working them out doesn't panic. A test
   covers that for all 28 kinds on all 21 roots.
 - They say what the answer is if one comes, and not how long it takes. Only the search for one chord is
@@ -168,7 +173,7 @@ These hold for every chord, every starting position of the pedals and every sket
   allows a second for each, in the best of three tries.
 - Saving the sketch, opening a damaged one, and sharing it between tabs. Noting its order for Undo,
   and stopping it when it's edited.
-- The strings' absolute pitches, typed names, and which strings a pointer touches.
+- The strings' absolute pitches, the suffixes of typed names, and which strings a pointer touches.
 
 ## Where the brief was silent
 

@@ -133,6 +133,8 @@ pub fn named(typed: Str) -> Chord? {
 
 // Gives a name's root, and its suffix in the form that `spellings` has.
 fn read_name(typed: Str) -> (Note, Text)? {
+  claim if result is some((read, _)) { begins_with_root(typed.trim(), read) }
+
   (root, rest) = try read_root(typed.trim())
 
   // Capitals don't matter, except that an M means major if it doesn't begin a word, as in CM7.
@@ -158,11 +160,17 @@ fn in_plain_signs(name: Str) -> Text {
   plain
 }
 
-// Splits a name such as "F#m7" into its root and the rest.
+// Splits a name such as "F#m7" into its root and the rest. In "G(b9)", the flat isn't the root's.
 fn read_root(name: Str) -> (Note, Text)? {
   letter = try Letter.from_name(name.first_bytes(1).lower_ascii())
-  rest = in_plain_signs(name[1..])
-  if rest.strip_prefix("b") is some(suffix) { return (Note { letter, notch: :flat }, suffix) }
-  if rest.strip_prefix("#") is some(suffix) { return (Note { letter, notch: :sharp }, suffix) }
-  (Note { letter, notch: :natural }, rest)
+  rest = name[1..]
+  (notch, suffix) = if (rest.strip_prefix("b") else rest.strip_prefix("♭")) is some(after) {
+    (Notch.flat, after)
+  } else if (rest.strip_prefix("#") else rest.strip_prefix("♯")) is some(after) {
+    (Notch.sharp, after)
+  } else {
+    (Notch.natural, rest)
+  }
+
+  (Note { letter, notch }, in_plain_signs(suffix))
 }
