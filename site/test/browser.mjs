@@ -95,3 +95,23 @@ test("the Transpose buttons don't move sideways when a scroll bar comes", async 
   assert.deepEqual(await measureAt(600), { scrolls: true, x: tall.x })
   await tab.close()
 })
+
+test("a card that's picked up has a color and an outline that the others lack", async () => {
+  const tab = await browser.openTab()
+  const looks = () => tab.run(() => [...document.querySelectorAll(".cards li:has(.kept)")].map(card => {
+    const { backgroundColor, outlineStyle, outlineWidth } = getComputedStyle(card)
+    return { backgroundColor, outline: outlineStyle === "none" ? 0 : parseFloat(outlineWidth) }
+  }))
+  const handle = await tab.run(() => {
+    const { x, y, width, height } = document.querySelector("[aria-label='Move G♭maj7']").getBoundingClientRect()
+    return { x: x + width / 2, y: y + height / 2, button: "left", clickCount: 1 }
+  })
+
+  for (const type of ["mousePressed", "mouseReleased"]) await tab.send("Input.dispatchMouseEvent", { type, ...handle })
+  await tab.waitUntil(() => document.querySelector(".lifted") !== null)
+  const [held, ...others] = await looks()
+  assert.equal(others.length, 3)
+  assert.ok(held.outline >= 2, JSON.stringify(held))
+  assert.ok(others.every(other => other.outline === 0 && other.backgroundColor !== held.backgroundColor))
+  await tab.close()
+})
