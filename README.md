@@ -68,6 +68,9 @@ its pedals can't sound the new chord, and going back wouldn't restore them if th
   they stop a sketch that's playing, and the feet then finish the change that they had begun.
 - **The chart** has a line for each card as it stands. The first sets all seven pedals, and the rest
   give each foot's changes. Then come the letters to muffle, and the notes that the card lacks.
+- **A card that's picked up** is lighter, with a dashed outline. A click on its handle picks it up, and a
+  click on another card moves it there. A click or tap anywhere else puts it back unmoved, and also does
+  what it always does. That includes the empty room round the cards. Scrolling leaves it picked up.
 - Undo notices show over the harp, clear of the cards. On a narrow screen they're at the top.
 
 ## The rules
@@ -169,6 +172,8 @@ These hold for every chord, every starting position of the pedals and every sket
   plain model of the rule.
 - **That the Transpose buttons stay where they are.** Tests measure them in Chromium as the total loses
   a digit, as the cards change in height at the foot of the page, and when a scroll bar comes.
+- **A card that's picked up.** Tests give two tabs the same clicks and taps, with a card held in only one,
+  and expect the same screen and the keyboard in the same place. site/test/browser.mjs checks its look.
 - **Planning's speed.** site/test/planning.mjs types, plans and transposes 200 chords in Chromium, and
   allows a second for each, in the best of three tries.
 - Saving the sketch, opening a damaged one, and sharing it between tabs. Noting its order for Undo,

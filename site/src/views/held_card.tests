@@ -51,11 +51,12 @@ test "a click outside the cards puts a held one back, and does just what it does
   handle = css(".cards li:first-child > :first-child")
   targets = [
     "Progression", "Chord name", "G pedal", "Transpose up", "Chart", "Keep in sketch", "Palm",
-    "Play", "Clear", css("#strings"), css("h1"), css("#sketch h2"), role(:tab, "C"),
+    "Play", "Clear", css("#strings"), css("#verdict"), css("#sketch h2"), role(:tab, "C"),
   ]
 
   for turn, target in targets {
-    plain.focus(handle)
+    // A tap on a pedal doesn't take the keyboard, which then stays with the sketch.
+    plain.focus(css("#sketch"))
     if turn % 2 == 0 { pointer.press(tab, handle) } else { tab.press_in(handle, "space") }
     tab.press("right")
     expect held(tab) != ""

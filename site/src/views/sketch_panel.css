@@ -28,6 +28,7 @@ p { display: grid; place-items: center; min-height: 6.25rem; margin: 0; text-ali
 }
 
 .cards :global(li:has(.kept[aria-pressed="true"])) { border-color: var(--gold); color: var(--gold); }
+.cards :global(li.lifted) { background: #3a4e78; outline: 3px dashed var(--ivory); outline-offset: 1px; --muted-foreground: var(--ivory); }
 
 .kept { grid-area: 2 / 1 / 3 / 5; place-self: stretch; display: grid; justify-content: center; justify-items: center; align-content: start; gap: 0; padding: 0 0 0.25rem; }
 .kept:hover { color: var(--gold); }

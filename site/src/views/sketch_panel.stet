@@ -80,19 +80,42 @@ pub view SketchPanel() {
     if @cards.is_empty() {
       <p class="muted">"Find a sound that you like, and keep it here to build a progression."</p>
     } else {
-      <Sortable
-        class="cards"
-        items={@cards}
-        id={card => card.id}
-        name={card => card.tuning.label()}
-        label="Kept tunings"
-        flow={:across}
-        on.move={sketchbook.reorder(value)}
-      >
-        view row(card) { <KeptCard card={card}/> }
-      </Sortable>
+      <CardList cards={@cards}/>
     }
   </section>
+}
+
+view CardList(cards: [Card]) {
+  // Left to itself, Sortable would take the keyboard back from whatever is clicked while a card is
+  // picked up, and would miss a tap on a pedal. So it's started over before it hears of the click.
+  var times_put_back = 0
+
+  fn put_back_if_outside(pressed: EventTarget?) {
+    is_on_a_card = pressed?.as<Element>()?.closest(".cards li") is not none
+    if not is_on_a_card and document.query_selector(".cards.choosing") is not none {
+      @times_put_back += 1
+    }
+  }
+
+  task watch_presses {
+    // A finger that scrolls to a card's new place sends neither of these.
+    document.body.on_mousedown(press => put_back_if_outside(press.target))
+    document.body.on_pointerup(press => put_back_if_outside(press.target))
+    await sleep(forever)
+  }
+
+  <Sortable
+    key={@times_put_back}
+    class="cards"
+    items={cards}
+    id={card => card.id}
+    name={card => card.tuning.label()}
+    label="Kept tunings"
+    flow={:across}
+    on.move={sketchbook.reorder(value)}
+  >
+    view row(card) { <KeptCard card={card}/> }
+  </Sortable>
 }
 
 // Scrolls no further than it takes to show these cards. If they don't all fit, the first ones show.
