@@ -81,6 +81,40 @@ test "a typed line goes down a semitone" {
   ]
 }
 
+test "a minor progression goes up to sharps, and comes back down to its flats" {
+  tab = open_with_line("Cm Ab Eb Bb")
+  tab.click("Transpose up")
+  expect kept(tab) == "C♯m, A major, E major, B major" and total(tab) == "7 moves"
+  tab.click("Transpose down")
+  expect kept(tab) == "Cm, A♭ major, E♭ major, B♭ major" and total(tab) == "6 moves"
+}
+
+test "after all twelve keys, a progression has the names that it began with" {
+  set_time_limit(2m)
+  tab = open_with_line("Em C G D")
+  for _ in 0..12 { tab.press_in("Transpose up", "enter") }
+  expect kept(tab) == "Em, C major, G major, D major" and total(tab) == "6 moves"
+}
+
+test "the sample goes up and comes back with its own names" {
+  tab = open_harp()
+  for button in ["Transpose up", "Transpose down"] { tab.click(button) }
+  expect kept(tab) == "G♭maj7, E♭m7, Cdim7, D♭6/9" and total(tab) == "10 moves"
+}
+
+test "the roots get the fewest flats and sharps, or else the first is spelled from the list" {
+  set_time_limit(2m)
+  (line, names) = each(
+    ("Gm Eb Bb F", "G♯m, E major, B major, F♯ major"),
+    ("C Am F G", "D♭ major, B♭m, G♭ major, A♭ major"),
+    ("C C#dim7 Dm7 Db7", "D♭ major, Ddim7, E♭m7, D7"),
+  )
+
+  tab = open_with_line(line)
+  tab.click("Transpose up")
+  expect kept(tab) == names
+}
+
 test "no card gets a double flat or sharp for its root" {
   set_time_limit(2m)
   (line, button, names, moves) = each(
