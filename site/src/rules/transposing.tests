@@ -25,26 +25,47 @@ fn model_pitch(name: Str) -> Int {
   natural + (if name.ends_with("♯") { 1 } else if name.ends_with("♭") { -1 } else { 0 })
 }
 
-fn model_roots(first: Str, other: Str, semitones: Int) -> List<Text> {
+fn model_roots(names: [Text], semitones: Int) -> List<Text> {
   listed = "C D♭ D E♭ E F F♯ G A♭ A B♭ B".split(' ').list()
-  new_first = listed[(model_pitch(first) + semitones + 12) % 12]
-  wanted = (model_pitch(other) + semitones + 12) % 12
-  at = (Int(other[0]) - 'A' + Int(new_first[0]) - Int(first[0]) + 7) % 7
-  spellings = ["♭", "", "♯"].map(sign => "{"ABCDEFG"[at..at + 1]}{sign}")
-  [
-    new_first,
-    spellings.first_where(name => (model_pitch(name) + 12) % 12 == wanted) else listed[wanted],
-  ]
+  wanted = names.map(name => (model_pitch(name) + semitones + 12) % 12)
+
+  // There's a way for each number of letters, with a "?" wherever it would need a double.
+  ways = List.filled_by(7, letters => List.filled_by(names.size, place => {
+    at = (Int(names[place][0]) - 'A' + letters) % 7
+    spellings = ["♭", "", "♯"].map(sign => "{"ABCDEFG"[at..at + 1]}{sign}")
+    Text(spellings.first_where(name => (model_pitch(name) + 12) % 12 == wanted[place]) else "?")
+  }))
+
+  from_the_list = ways.first_where(way => way[0] == listed[wanted[0]]) else panic("one way is")
+  plain = ways.filter(way => not way.has("?"))
+  fewest = plain.map(model_signs).min() else return List.filled_by(names.size, place => {
+    if from_the_list[place] == "?" { Text(listed[wanted[place]]) } else { from_the_list[place] }
+  })
+
+  best = plain.filter(way => model_signs(way) == fewest)
+  if best.size == 1 { best[0] } else { from_the_list }
 }
 
-test "any root after any first root is spelled as the ticket says" {
-  (direction, semitones) = each((Direction.down, -1), (Direction.up, 1))
-  notes = Letter.all.flat_map(letter => Notch.all.map(notch => Note { letter, notch }))
-  for first in notes {
-    for other in notes {
-      pair = [Chord { root: first, kind: :major }, Chord { root: other, kind: :minor }]
-      expect transposed(pair, direction).map(chord => chord.root.label())
-        == model_roots(first.label(), other.label(), semitones)
-    }
+fn model_signs(names: List<Text>) -> Int { names.count(name => name.size > 1) }
+
+fn expect_spelled_by_the_rule(roots: [Note]) {
+  names = roots.map(root => root.label())
+  for (direction, semitones) in [(Direction.down, -1), (Direction.up, 1)] {
+    moved = transposed(roots.map(root => Chord { root, kind: :minor }), direction)
+    expect (names, moved.map(chord => chord.root.label())) == (names, model_roots(names, semitones))
   }
+}
+
+test "any one, two or three roots are spelled as the ticket says" {
+  notes = Letter.all.flat_map(letter => Notch.all.map(notch => Note { letter, notch }))
+  first = each(notes)
+  expect_spelled_by_the_rule([first])
+  for second in notes {
+    expect_spelled_by_the_rule([first, second])
+    for third in notes { expect_spelled_by_the_rule([first, second, third]) }
+  }
+}
+
+test "more roots are spelled as the ticket says" (first: Note, others: List<Note>) {
+  expect_spelled_by_the_rule([first] + others)
 }
