@@ -57,9 +57,11 @@ its pedals can't sound the new chord, and going back wouldn't restore them if th
 - **Transposing** moves every card's chord by a semitone, and then plans the pedals as Plan does. It's
   saved, with no notice and no Undo. The buttons stay where they are, and keep the keyboard. To that end,
   the sketch's panel doesn't shrink with its cards until one is added or removed.
-- The first card's new root is spelled as it is under "Ask for a chord", and every other root moves by
-  as many letters as that one did. One that would need a double flat or sharp is spelled as under "Ask
-  for a chord" too. So going back gives the same chords, though perhaps spelled another way.
+- **Every root moves by the same number of letters.** Of the numbers that need no double flat or sharp,
+  transposing takes the one that leaves the fewest flats and sharps on the cards' roots. In a tie, the
+  first root is spelled as under "Ask for a chord". If every number needs a double, the first root is
+  spelled that way, the others move by as many letters, and any that would need a double is spelled that
+  way too. So going back gives the same chords, though perhaps spelled another way.
 - **A card that's pinned or set by hand can't be transposed.** One has to keep its pedals, and the other
   has no chord to move. Then nothing changes, a sketch that's playing plays on, and a notice gives the
   first such card's number and name, and says why.
@@ -128,8 +130,10 @@ These hold for every chord, every starting position of the pedals and every sket
 - Transposing moves every card's root by a semitone, the way that was asked, and Plan then has nothing
   to change. If any card is pinned or set by hand, nothing changes, and the notice is about the first
   such card.
-- Transposing never loses or reorders a card, or changes its kind of chord or its pin. How the new roots
-  are spelled is only tested.
+- Transposing never loses or reorders a card, or changes its kind of chord or its pin.
+- If some number of letters needs no double flat or sharp, a transposed progression's roots all move by
+  one number, and no such number would leave fewer flats and sharps. Ties, and the spelling when every
+  number needs a double, are only tested.
 - The chords that are read from a typed line go at the end, in order and unpinned, with the best plan
   that leaves the earlier cards as they are.
 - Wherever the pedals begin, following the chart's changes gives exactly each card's pedals. Each foot
@@ -168,8 +172,8 @@ These hold for every chord, every starting position of the pedals and every sket
   generated chords in every spelling, with each kind of separator.
 - **That typed cards come into view.** Tests measure them in Chromium, after short and long lines, in
   windows of five sizes. A phone's on-screen keyboard hasn't been tried.
-- **How transposed roots are spelled.** A test compares every pair of the 21 roots, up and down, with a
-  plain model of the rule.
+- **How transposed roots are spelled.** Tests compare every one, two and three of the 21 roots, and longer
+  generated lists, up and down, with a plain model of the whole rule.
 - **That the Transpose buttons stay where they are.** Tests measure them in Chromium as the total loses
   a digit, as the cards change in height at the foot of the page, and when a scroll bar comes.
 - **A card that's picked up.** Tests give two tabs the same clicks and taps, with a card held in only one,

@@ -6,17 +6,28 @@ fn names_after(line: Str, direction: Direction) -> Text {
 
 expect transposed([], :up) == []
 
-test "every root moves by as many letters as the first" {
-  expect names_after("C Am F G", :up) == "D♭ major, B♭m, G♭ major, A♭ major"
+test "every root moves by the number of letters that leaves the fewest flats and sharps" {
   expect names_after("C Am F G", :down) == "B major, G♯m, E major, F♯ major"
-  expect names_after("Fmaj7 Dm7 Bdim7 C6/9", :up) == "F♯maj7, D♯m7, B♯dim7, C♯6/9"
+  expect names_after("Fmaj7 Dm7 Bdim7 C6/9", :up) == "G♭maj7, E♭m7, Cdim7, D♭6/9"
+
+  // Each card counts, even if it repeats another.
+  expect names_after("C E B Eb Eb Eb", :up)
+    == "C♯ major, E♯ major, B♯ major, E major, E major, E major"
+}
+
+test "in a tie, the first root is spelled from the list" {
+  expect names_after("C Am F G", :up) == "D♭ major, B♭m, G♭ major, A♭ major"
   expect names_after("B#7 E#7", :up) == "D♭7, G♭7"
 }
 
-test "a root that would need a double flat or sharp is spelled from the list" {
-  expect names_after("C Ab Bb", :up) == "D♭ major, A major, C♭ major"
-  expect names_after("G G#dim7 Am7", :down) == "F♯ major, Gdim7, G♯m7"
-  expect names_after("F7 C#7", :up) == "F♯7, D7"
+test "a number of letters that would need a double flat or sharp is passed over" {
+  expect names_after("C Ab Bb", :up) == "C♯ major, A major, B major"
+  expect names_after("G G#dim7 Am7", :down) == "G♭ major, Gdim7, A♭m7"
+  expect names_after("F7 C#7", :up) == "G♭7, D7"
+}
+
+test "if every number needs a double, the first root and any double are spelled from the list" {
+  expect names_after("C C#dim7 Ab Bb", :up) == "D♭ major, Ddim7, A major, C♭ major"
 }
 
 // The model below goes by the ticket's words, and works on names such as "D♭".

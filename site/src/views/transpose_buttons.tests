@@ -1,7 +1,7 @@
 // Transposing, as the page offers it.
 import test_tabs { BrowserTab, css, wait }
 import ../playing {
-  Silent, chart, kept, open_harp, pedals_shown, pinned, sample_chart, total, type_line, undo,
+  Silent, ask, chart, kept, open_harp, pedals_shown, pinned, sample_chart, total, type_line, undo,
 }
 import ../sound/speaker { Speaker }
 
@@ -40,7 +40,7 @@ test "transposing stops the playing, the other button goes back, and Plan has no
   expect tab.is_visible("Play")
   expect kept(tab) == "Fmaj7, Dm7, Bdim7, C6/9" and total(tab) == "10 moves"
   tab.click("Transpose up")
-  expect kept(tab) == "F♯maj7, D♯m7, B♯dim7, C♯6/9" and total(tab) == "10 moves"
+  expect kept(tab) == "G♭maj7, E♭m7, Cdim7, D♭6/9" and total(tab) == "10 moves"
   tab.click("Plan")
   expect tab.is_visible("The sketch already has the best plan, so nothing changed.")
 }
@@ -118,8 +118,8 @@ test "the roots get the fewest flats and sharps, or else the first is spelled fr
 test "no card gets a double flat or sharp for its root" {
   set_time_limit(2m)
   (line, button, names, moves) = each(
-    ("C Ab Bb", "Transpose up", "D♭ major, A major, C♭ major", 8),
-    ("G G#dim7 Am7", "Transpose down", "F♯ major, Gdim7, G♯m7", 9),
+    ("C Ab Bb", "Transpose up", "C♯ major, A major, B major", 8),
+    ("G G#dim7 Am7", "Transpose down", "G♭ major, Gdim7, A♭m7", 9),
   )
 
   tab = open_with_line(line)
@@ -185,11 +185,19 @@ test "undoing an earlier plan leaves the transposed cards as they are" {
 }
 
 test "back in its own key, a plan can still be undone, though the chords are spelled another way" {
+  set_time_limit(2m)
   tab = open_harp()
+  tab.click("Clear")
+  for name in ["F#maj7", "D#m7", "B#dim7", "C#6/9"] {
+    ask(tab, name)
+    tab.click("Keep in sketch")
+  }
+
+  expect kept(tab) == "F♯maj7, D♯m7, B♯dim7, C♯6/9"
   before = tab.texts(css(".kept .moves"))
   for button in ["Plan", "Transpose up", "Transpose down"] { tab.click(button) }
   undo(tab, "Planned")
-  expect kept(tab) == "F♯maj7, D♯m7, B♯dim7, C♯6/9"
+  expect kept(tab) == "G♭maj7, E♭m7, Cdim7, D♭6/9"
   expect total(tab) == "11 moves" and tab.texts(css(".kept .moves")) == before
 }
 
