@@ -178,6 +178,8 @@ These hold for every chord, every starting position of the pedals and every sket
   a digit, as the cards change in height at the foot of the page, and when a scroll bar comes.
 - **A card that's picked up.** Tests give two tabs the same clicks and taps, with a card held in only one,
   and expect the same screen and the keyboard in the same place. site/test/browser.mjs checks its look.
+- **That the pedals stay put during a drag.** Tests measure them in Chromium, with a mouse and with
+  emulated fingers, in windows from 320 to 1280 wide.
 - **Planning's speed.** site/test/planning.mjs types, plans and transposes 200 chords in Chromium, and
   allows a second for each, in the best of three tries.
 - Saving the sketch, opening a damaged one, and sharing it between tabs. Noting its order for Undo,
@@ -199,6 +201,8 @@ These hold for every chord, every starting position of the pedals and every sket
 - A move takes one pedal to another notch, so flat to sharp is one move. Ties go as above.
 - Marked strings are silent, unless you switch that off. Moving a pedal by hand lifts the marks.
 - The pedals reach all 47 strings, though on many real harps they miss the lowest two and the highest.
+- At any width from 320, the pedals stay where they are on the screen while one is dragged. To that end,
+  their panel keeps its height under a pointer, and then doesn't shrink until the next chord.
 - A ringing string bends when its pedal moves. Footwork that's interrupted is finished at once,
   except that a new chord starts from wherever the feet have got to.
 - A card in the sketch keeps its exact pedals, and never searches again unasked. The sketch is saved

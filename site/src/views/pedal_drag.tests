@@ -94,3 +94,18 @@ test "the pedals stay put under two fingers, even as a key brings back a card wi
   expect tuning_name(tab) == "Csus2" and slots(tab) == before
   tab.finger_up(finger: 2)
 }
+
+test "at 320 wide the words fit, and the next chord gives back the room that a drag kept" {
+  set_time_limit(2m)
+  tab = open_touch_screen(320, 800)
+  ask(tab, "Gb harmonic minor")
+  expect not tab.overflows_horizontally(css("html, .panel, .instruction"))
+  ask(tab, "C major scale")
+  least = tab.bounding_box(css("#pedals")).height
+  ask(tab, "Csus2")
+  tab.tap("D pedal")
+  tab.tap("B pedal")
+  expect tab.bounding_box(css("#pedals")).height > least
+  ask(tab, "C major scale")
+  expect tab.bounding_box(css("#pedals")).height == least
+}

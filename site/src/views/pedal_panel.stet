@@ -1,5 +1,6 @@
 // The pedals, with what they're tuned to above them and what can be done with that below.
 import icons { Icon }
+import page
 import ./options { Options }
 import ./pedalboard { Pedalboard }
 import ./verdict { Verdict }
@@ -7,10 +8,40 @@ import ../rules/pedaling { Change }
 import ../state/player
 import ../state/sketchbook
 
+data Heights { panel: F64 = 0.0, above: F64 = 0.0 }
+
 pub view PedalPanel() {
-  <section class="panel" aria-label="Pedals">
-    <Verdict/>
-    <Pedalboard/>
+  // What's above and below the pedals changes with the tuning, and mustn't shift them under a
+  // pointer. So it has the same room until that's lifted, and no less until the next chord.
+  var kept = Heights {}
+  var pointers = Set<Int>()
+
+  fn press(pointer: Int) {
+    panel = page.rect("#pedals") else return
+    above = page.rect("#above-pedals") else return
+    @kept = Heights { panel: panel.height, above: above.height }
+    @pointers.add(pointer)
+  }
+
+  task give_room_back {
+    run while @pointers.is_empty() and player.change is not none
+
+    @kept = Heights {}
+  }
+
+  <section
+    class="panel"
+    class.pressed={not @pointers.is_empty()}
+    id="pedals"
+    aria-label="Pedals"
+    style.--kept-height="{@kept.panel}px"
+  >
+    <div id="above-pedals" style.--kept-height="{@kept.above}px"><Verdict/></div>
+    <Pedalboard
+      on.pointerdown={press(event.id)}
+      on.pointerup={_ = @pointers.swap_remove(event.id)}
+      on.pointerleave={_ = @pointers.swap_remove(event.id)}
+    />
     <div class="row">
       <button
         class="small ghost"

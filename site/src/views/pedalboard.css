@@ -1,7 +1,8 @@
-.pedalboard { --row: 1.875rem; display: grid; grid-template-columns: 3fr 4fr; gap: 5%; user-select: none; }
+/* The columns don't go by the footwork that's written in them, so that the pedals never slide. */
+.pedalboard { --row: 1.875rem; display: grid; grid-template-columns: minmax(0, 3fr) minmax(0, 4fr); gap: 5%; user-select: none; }
 
-.side { display: grid; gap: 0.375rem 0.25rem; grid-template-columns: repeat(3, 1fr); }
-.side.right { grid-template-columns: repeat(4, 1fr); }
+.side { display: grid; gap: 0.375rem 0.25rem; grid-template-columns: repeat(3, minmax(0, 1fr)); }
+.side.right { grid-template-columns: repeat(4, minmax(0, 1fr)); }
 
 .foot-name {
   grid-column: 1 / -1;
@@ -68,7 +69,7 @@
 .left .shoe { scale: -1 1; }
 
 .instruction { height: 1.25rem; margin: 0.375rem 0 0; text-align: center; font-size: 0.75rem; line-height: 1.25rem; white-space: nowrap; color: var(--muted-foreground); }
-.instruction b { display: inline-block; width: 1rem; border-radius: 50%; line-height: 1rem; background: var(--gold); color: #2b1a05; }
+.instruction b { display: inline-block; width: calc(4em / 3); border-radius: 50%; line-height: calc(4em / 3); background: var(--gold); color: #2b1a05; }
 .move { font-size: 1rem; color: var(--ivory); }
 .muffle { color: var(--felt); }
 
@@ -90,6 +91,7 @@ input::-moz-range-thumb { width: 2.5rem; height: var(--row); }
 
 @media (max-width: 30rem) {
   .pedalboard { --row: 2.375rem; }
-  .move { font-size: 0.75rem; word-spacing: -0.15em; }
+  .instruction { font-size: min(0.75rem, 3.15vw); }
+  .move { font-size: 1em; word-spacing: -0.15em; }
   .keys kbd { visibility: hidden; }
 }

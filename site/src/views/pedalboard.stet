@@ -5,8 +5,8 @@ import ../state/instrument
 import ../state/keys
 import ../state/player
 
-pub view Pedalboard() {
-  <div class="pedalboard">
+pub view Pedalboard(...div) {
+  <div class="pedalboard" ...>
     for foot in Foot.all {
       <div class="side {foot.name}" role="group" aria-label={foot.label}>
         <span class="foot-name" aria-hidden="true">{foot.label}</span>

@@ -1,9 +1,11 @@
 header { display: flex; align-items: center; gap: 0 0.75rem; min-height: 2rem; }
-#tuning-name { font-size: 1.45rem; white-space: nowrap; }
+
+/* If a long name made the page scroll sideways, it would slide back when a pedal changed that. */
+#tuning-name { margin: 0; font-size: min(1.45rem, 6.2vw); white-space: nowrap; }
 .printed { margin-left: auto; color: var(--ivory); }
 .spelling { word-spacing: 0.2em; }
 
-/* There's always room for two lines, so that the pedals don't move under the pointer. */
+/* There's always room for two lines, so that the pedals seldom move from chord to chord. */
 .verdict { display: flex; align-items: start; justify-content: space-between; gap: 1rem; min-height: 2lh; }
 p { margin: 0; color: var(--muted-foreground); }
 strong { font-weight: 500; color: var(--ivory); }
