@@ -169,12 +169,23 @@ test "the notice names the first card that can't be moved, and blames a pin only
   expect notices(tab).contains(words)
 }
 
-test "a card that was removed before transposing comes back to its place as it was" {
+test "transposing ends a removal's Undo, and a later removal can be undone" {
   tab = open_harp()
   tab.click("Remove E♭m7")
+  expect notices(tab).contains("E♭m7 removed") and tab.is_visible("Undo")
   tab.click("Transpose up")
+  expect notices(tab) == "" and not tab.is_visible("Undo")
+  expect kept(tab) == "Gmaj7, C♯dim7, D6/9" and total(tab) == "9 moves"
+  for button in ["Remove C♯dim7", "Undo"] { tab.click(button) }
+  expect kept(tab) == "Gmaj7, C♯dim7, D6/9"
+}
+
+test "a transposition that's refused ends no Undo" {
+  tab = open_harp()
+  for button in ["Pin Cdim7", "Remove E♭m7", "Transpose up"] { tab.click(button) }
+  expect notices(tab).contains("Nothing was transposed")
   undo(tab, "E♭m7 removed")
-  expect kept(tab) == "Gmaj7, E♭m7, C♯dim7, D6/9"
+  expect kept(tab) == "G♭maj7, E♭m7, Cdim7, D♭6/9"
 }
 
 test "undoing an earlier plan leaves the transposed cards as they are" {
