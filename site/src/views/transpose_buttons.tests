@@ -1,8 +1,12 @@
 // Transposing, as the page offers it.
-import test_tabs { BrowserTab, css, wait }
+import random
+import test_tabs { BrowserTab, css, open_tab, wait }
 import ../playing {
   Silent, ask, chart, kept, open_harp, pedals_shown, pinned, sample_chart, total, type_line, undo,
 }
+import ../rules/chords
+import ../rules/progression
+import ../rules/transposing { Direction }
 import ../sound/speaker { Speaker }
 
 with test_tabs, Speaker = Silent {}
@@ -222,4 +226,48 @@ test "two tabs transpose the same sketch, and each respects the other's pins and
   first.click("Transpose down")
   expect kept(first) == "A♭maj7, Fm7, Ddim7, E♭6/9" and chart(second) == chart(first)
   expect notices(first).contains("card 2, Fm7, is pinned")
+}
+
+// Every card is typed on the sketch's present root, so one from another key would stand out.
+test "however two tabs mix removals, Undo and transposing, the sketch stays in one key" {
+  set_time_limit(3m)
+  var dice = random.new(each(0..4)), pitch = 0
+  tabs = [open_with_line("Cm C7 C6 C9"), open_harp()]
+  tabs[0].reload()
+
+  // How many removals each tab has made since the last transposition, and not undone.
+  var pending = [0, 0]
+  for _ in 0..24 {
+    turn = dice.below(2)
+    tab = tabs[turn]
+    choice = dice.below(8)
+    if kept(tab) == "" or choice == 0 {
+      type_line(tab, "{chords.roots[pitch].label()}m7")
+    } else if choice <= 3 {
+      tab.press_in(if choice == 1 { "Clear" } else { css(".cards li:last-child .remove") }, "enter")
+      pending[turn] += 1
+    } else if choice <= 5 and pending[turn] > 0 {
+      tab.press_in(css(".toast:first-of-type button", text: "Undo"), "enter")
+      pending[turn] -= 1
+    } else {
+      direction = Direction.all[dice.below(2)]
+      tab.press_in("Transpose {direction.name}", "enter")
+      pitch = (pitch + direction.semitones).floor_mod(12)
+      pending = [0, 0]
+    }
+
+    for at, either in tabs {
+      expect either.count(css(".toast button", text: "Undo")) == pending[at]
+      expect progression.read(kept(either)).all(chord => chord.root.pitch_class() == pitch)
+    }
+  }
+}
+
+test "Undo brings nothing into a sketch that another tab transposed while this one was frozen" {
+  (tab, other) = (open_harp(), open_tab("/", browser: "another"))
+  for either in [tab, other] { either.click("Remove E♭m7") }
+  other.click("Transpose up")
+  tab.store(:unsent, "sketch", other.stored(:unsent, "sketch"), is_heard: false)
+  undo(tab, "E♭m7 removed")
+  expect kept(tab) == "Gmaj7, C♯dim7, D6/9"
 }
