@@ -11,9 +11,6 @@ It's written in Stet, whose pages are experimental. It has been tried only in Ch
     stet prove
     stet release          # writes the site to site/dist
 
-**An open question:** should a pinned card keep a sketch from being transposed? Today it does, since
-its pedals can't sound the new chord, and going back wouldn't restore them if they were replanned.
-
 ## How to play
 
 | To | Do this |
@@ -65,7 +62,8 @@ its pedals can't sound the new chord, and going back wouldn't restore them if th
 - **A card that's pinned or set by hand can't be transposed.** One has to keep its pedals, and the other
   has no chord to move. Then nothing changes, a sketch that's playing plays on, and a notice gives the
   first such card's number and name, and says why.
-- A removed card isn't in the sketch, so it isn't transposed. Undo brings it back as it was.
+- **Transposing ends the Undo of every earlier Remove or Clear,** in every tab, and takes its notice away.
+  A transposition that's refused ends none. A plan can still be undone.
 - Planning, pinning, typing and transposing don't move the harp's pedals. Like any change to the cards,
   they stop a sketch that's playing, and the feet then finish the change that they had begun.
 - **The chart** has a line for each card as it stands. The first sets all seven pedals, and the rest
@@ -113,6 +111,9 @@ These hold for every chord, every starting position of the pedals and every sket
   lands where it was dropped.
 - Undoing a removal never loses or reorders the cards that are there. The removed cards come back to
   their places, whichever removal is undone first, and newer cards stay at the end.
+- Each transposition raises a count that no other change touches, and an Undo from another count changes
+  nothing. So the removed cards come back only if the sketch hasn't been transposed since. Noting the
+  count at a removal, and taking the notice away, are only tested.
 - Less is proved if the cards were reordered, or the storage was wiped, before that Undo. Then some card
   has each removed one's chord and pedals, but it may not be in its old place.
 - If a saved sketch can be read at all, every card keeps its place, its pedals and its pin. A damaged

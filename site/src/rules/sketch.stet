@@ -8,19 +8,26 @@ import ./planning
 import ./transposing { Direction }
 import ./tuning { Tuning }
 
-// Nobody could keep this many cards, so a larger id is damage, and counting on from it might
-// overflow.
-const largest_id = 1_000_000_000_000
+// Nobody could keep this many cards or transpose this often, so a larger number is damage, and
+// counting on from it might overflow.
+const largest_count = 1_000_000_000_000
 
 pub data Card is Json { id: Int, tuning: Tuning, is_pinned: Bool = false }
 
-pub type Sketch { pub readonly cards: List<Card> = [], next_id: Int = 0 }
+pub type Sketch {
+  pub readonly cards: List<Card> = [],
+  next_id: Int = 0,
+
+  // How often it's been transposed. This is saved, so that an Undo in any tab can tell.
+  pub readonly transpositions: Int = 0,
+}
   // No two cards share an id, and a new card can't get one that's in use.
   claim @cards.all_distinct(card => card.id)
   claim every card in @cards { card.id < @next_id }
+  claim every method except [transpose] { @transpositions == old @transpositions }
 
 // This is a sketch as the browser stores it. It may have been damaged there, so it claims nothing.
-pub data Saved is Json { cards: List<Card> = [], next_id: Int = 0 }
+pub data Saved is Json { cards: List<Card> = [], next_id: Int = 0, transpositions: Int = 0 }
 
 pub fn Sketch.add(edit self, kept: Tuning) {
   claim @cards == old @cards + [Card { id: old @next_id, tuning: kept }]
@@ -126,15 +133,20 @@ fn place_for(id: Int, ids: [Int], order: [Int]) -> Size {
   order[..rank].count(earlier => ids.has(earlier))
 }
 
-// Undoes a removal, and keeps whatever else has been done since. `last_order` is from `full_order`.
-pub fn Sketch.put_back(edit self, removed: [Card], last_order: [Int]) {
+// Undoes a removal, and keeps whatever else has been done since. `last_order` is from `full_order`,
+// and `transpositions_then` is the sketch's count at the removal.
+pub fn Sketch.put_back(edit self, removed: [Card], last_order: [Int], transpositions_then: Int) {
+  spec is_in_time = transpositions_then == old @transpositions
   spec whole = with_new_ids(last_order, old @ids())
   spec is_undisturbed = follow(old @ids(), whole)
     and removed.all(card => whole.has(card.id))
     and agree_on_ids(old @cards + removed)
 
-  // So it doesn't matter which removal is undone first.
-  claim if is_undisturbed {
+  // No card is brought into a sketch that's been transposed since.
+  claim if not is_in_time { identical(self, old self) }
+
+  // Otherwise it doesn't matter which removal is undone first.
+  claim if is_in_time and is_undisturbed {
     @ids() == whole.filter(id => (old @ids()).has(id) or removed.any(card => card.id == id))
       and every card in removed { @cards.has(card) }
   }
@@ -142,8 +154,11 @@ pub fn Sketch.put_back(edit self, removed: [Card], last_order: [Int]) {
   // No tuning is lost, even if the browser's storage was wiped meanwhile and the ids began again.
   claim every card in old @cards { @cards.has(card) }
   claim follow(old @cards, @cards)
-  claim every card in removed { @cards.any(other => other.tuning == card.tuning) }
+  claim if is_in_time {
+    every card in removed { @cards.any(other => other.tuning == card.tuning) }
+  }
 
+  if transpositions_then != @transpositions { return }
   order = last_order + @ids().filter(id => not last_order.has(id))
   for at in reverse 0..removed.size {
     invariant if is_undisturbed {
@@ -257,7 +272,7 @@ pub fn undo_restores(before: Sketch, first: Size, end: Size, kept_since: Tuning?
   proof leaves_a_gap(order[..first], order[first..end], order[end..] + new_ids, left, whole)
   prove agree_on_ids(edited.cards + removed)
 
-  edited.put_back(removed, order)
+  edited.put_back(removed, order, before.transpositions)
   prove edited.ids() == whole
   prove every card in all { edited.cards.has(card) }
   edited.cards
@@ -387,6 +402,9 @@ pub fn Sketch.transpose(edit self, direction: Direction) {
     identical(self, old self)
   }
 
+  // The count only ever rises, so this ends the Undo of every earlier removal for good.
+  claim if can_transpose(old @cards) { @transpositions > old @transpositions }
+
   // No card is lost or reordered, and none will be taken for a damaged one when it's next opened.
   claim @ids() == old @ids() and @next_id == old @next_id
   claim @cards.map(card => card.is_pinned) == (old @cards).map(card => card.is_pinned)
@@ -402,6 +420,8 @@ pub fn Sketch.transpose(edit self, direction: Direction) {
     ..@cards[place],
     tuning: Tuning { setting: plan[place], chord: moved[place] },
   })
+
+  @transpositions += 1
 }
 
 // Carries out a plan, or undoes one, by giving each card the pedals that it has in `source`.
@@ -462,6 +482,8 @@ pub fn Saved.mended(self) -> Sketch {
     result.cards == @cards and result.next_id == @next_id
   }
 
+  claim if 0 <= @transpositions <= largest_count { result.transpositions == @transpositions }
+
   keeps_ids = @has_sound_ids()
   Sketch {
     cards: List.filled_by(@cards.size, place => Card {
@@ -470,6 +492,7 @@ pub fn Saved.mended(self) -> Sketch {
       tuning: @cards[place].tuning.mended(),
     }),
     next_id: if keeps_ids { @next_id } else { @cards.size },
+    transpositions: if 0 <= @transpositions <= largest_count { @transpositions } else { 0 },
   }
 }
 
@@ -477,11 +500,15 @@ pub fn Saved.mended(self) -> Sketch {
 pub fn Saved.as_sketch(edit self, change: fn(edit Sketch)) {
   var opened = @mended()
   change(edit opened)
-  self = Saved { cards: opened.cards, next_id: opened.next_id }
+  self = Saved {
+    cards: opened.cards,
+    next_id: opened.next_id,
+    transpositions: opened.transpositions,
+  }
 }
 
 fn Saved.has_sound_ids(self) -> Bool {
-  0 <= @next_id <= largest_id and are_numbered(@cards, @next_id)
+  0 <= @next_id <= largest_count and are_numbered(@cards, @next_id)
 }
 
 fn are_numbered(cards: [Card], next_id: Int) -> Bool {

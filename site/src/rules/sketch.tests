@@ -20,11 +20,11 @@ test "an Undo after the storage was wiped loses no card, and repeats no id" {
   order = [0, 1, 2, 3, removed.id]
   var wiped = sample().mended()
   if each(true, false) {
-    wiped.put_back([removed], order)
+    wiped.put_back([removed], order, 0)
     wiped.add(added)
   } else {
     wiped.add(added)
-    wiped.put_back([removed], order)
+    wiped.put_back([removed], order, 0)
   }
 
   expect wiped.cards[4..].map(card => card.tuning) == [removed.tuning, added]
@@ -33,7 +33,7 @@ test "an Undo after the storage was wiped loses no card, and repeats no id" {
 
 test "an Undo doesn't repeat a card that's already back" {
   var wiped = sample().mended()
-  wiped.put_back(sample().cards, wiped.ids())
+  wiped.put_back(sample().cards, wiped.ids(), 0)
   expect wiped == sample().mended()
 }
 
@@ -43,7 +43,7 @@ test "an Undo keeps a move that was made since the removal" {
   removed = sample().cards[1]
   edited.remove([removed])
   edited.cards.swap(0, 2)
-  edited.put_back([removed], order)
+  edited.put_back([removed], order, 0)
   expect edited.cards.map(card => card.id) == [3, 1, 2, 0]
 }
 
@@ -60,7 +60,7 @@ test "after any earlier removals and moves, an Undo gives back the sketch as it 
     order = edited.full_order(order)
     edited.remove([before[removed]])
     if is_undone {
-      edited.put_back([before[removed]], order)
+      edited.put_back([before[removed]], order, 0)
       expect edited.cards == before
     } else {
       edited.add(before[removed].tuning)
@@ -95,7 +95,13 @@ test "through all twelve keys, every note moves by a semitone and Plan has nothi
         == was.tuning.chord?.pitch_classes().map(tone => (tone + rise) % 12)
     }
 
-    expect Saved { cards: edited.cards, next_id: edited.next_id }.mended() == edited
+    saved = Saved {
+      cards: edited.cards,
+      next_id: edited.next_id,
+      transpositions: edited.transpositions,
+    }
+
+    expect saved.mended() == edited
   }
 }
 
@@ -118,5 +124,15 @@ test "one card that's pinned or set by hand keeps the whole sketch from being tr
 test "an empty sketch is transposed to an empty one" {
   var empty = Sketch {}
   empty.transpose(:up)
-  expect empty == Sketch {}
+  expect empty == Sketch { transpositions: 1 }
+}
+
+test "a removal can't be undone after transposing there and back, even if the count was damaged" {
+  var saved = Saved { ..sample(), transpositions: each(0, 7, -1, Int.max_value()) }
+  before = saved.mended()
+  removed = [before.cards[1]]
+  saved.as_sketch(it => it.remove(removed))
+  for direction in Direction.all { saved.as_sketch(it => it.transpose(direction)) }
+  saved.as_sketch(it => it.put_back(removed, before.ids(), before.transpositions))
+  expect saved.mended().ids() == [0, 2, 3]
 }

@@ -40,11 +40,19 @@ pub action remove(cards: List<Card>, notice: Text) {
   overlap if running
 
   @full_order = @current.full_order(@full_order)
+  transpositions = @current.transpositions
   change_sketch(it => it.remove(cards))
   if await toasts.show_with_button(notice, "Undo") {
     order = @full_order
-    change_sketch(it => it.put_back(cards, order))
+    change_sketch(it => it.put_back(cards, order, transpositions))
   }
+}
+
+// A transposition in any tab ends the Undo of every earlier removal, and so takes its notice away.
+task end_removals {
+  restart on @current.transpositions
+
+  remove.stop()
 }
 
 pub action plan() {

@@ -204,7 +204,8 @@ test "back in its own key, a plan can still be undone, though the chords are spe
   tab = open_harp()
   tab.click("Clear")
   for name in ["F#maj7", "D#m7", "B#dim7", "C#6/9"] {
-    ask(tab, name)
+    ask(tab, name, then_wait: 0s)
+    tab.press("escape")
     tab.click("Keep in sketch")
   }
 
