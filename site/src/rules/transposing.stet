@@ -54,6 +54,8 @@ spec fn are_moved_alike(progression: [Chord], before: [Chord]) -> Bool {
   }
 }
 
+// A tie goes to the number that gives the first root its listed spelling. So does a progression
+// that needs a double flat or sharp whatever the number.
 fn letters_to_move(progression: [Chord], direction: Direction) -> Int {
   require not progression.is_empty()
   claim 0 <= result < 7
@@ -66,13 +68,13 @@ fn letters_to_move(progression: [Chord], direction: Direction) -> Int {
   }
 
   first = progression[0].root
-  as_listed =
-    (Int(listed_root(pitch_after(first, direction)).letter) - Int(first.letter)).floor_mod(7)
-  [0, 1, 2, 3, 4, 5, 6]
-      .filter(
-        letters => progression.all(chord => moved(chord.root, direction, letters) is not none)
-      )
-      .min_by(letters => (sign_count(progression, direction, letters), letters != as_listed))
+  listed = listed_root(pitch_after(first, direction))
+  as_listed = (Int(listed.letter) - Int(first.letter)).floor_mod(7)
+  usable = [0, 1, 2, 3, 4, 5, 6].filter(letters => {
+    progression.all(chord => moved(chord.root, direction, letters) is not none)
+  })
+
+  usable.min_by(letters => (sign_count(progression, direction, letters), letters != as_listed))
     else as_listed
 }
 
