@@ -71,6 +71,8 @@ It's written in Stet, whose pages are experimental. It has been tried only in Ch
 - **A card that's picked up** is lighter, with a dashed outline. A click on its handle picks it up, and a
   click on another card moves it there. A click or tap anywhere else puts it back unmoved, and also does
   what it always does. That includes the empty room round the cards. Scrolling leaves it picked up.
+- **A field that's clicked has the keyboard,** so typing there moves no pedal until a chord is chosen in
+  the chord field.
 - Undo notices show over the harp, clear of the cards. On a narrow screen they're at the top.
 
 ## The rules
@@ -179,6 +181,8 @@ These hold for every chord, every starting position of the pedals and every sket
   a digit, as the cards change in height at the foot of the page, and when a scroll bar comes.
 - **A card that's picked up.** Tests give two tabs the same clicks and taps, with a card held in only one,
   and expect the same screen and the keyboard in the same place. site/test/browser.mjs checks its look.
+- **That a clicked field has the keyboard.** Tests click and tap both fields, with the keyboard on each
+  sort of control.
 - **That the pedals stay put during a drag.** Tests measure them in Chromium, with a mouse and with
   emulated fingers, in windows from 320 to 1280 wide.
 - **Planning's speed.** site/test/planning.mjs types, plans and transposes 200 chords in Chromium, and

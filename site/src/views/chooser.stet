@@ -55,7 +55,9 @@ view ChordButton(chord: Chord) {
 view NameField(on.pick: Chord) {
   var typed = ""
 
+  // A click asks for the keyboard itself, since a notice that had it would hand it elsewhere.
   <combobox.Combobox
+    id="chord-name"
     class="name-field"
     aria-label="Chord name"
     placeholder="Or type one: F#m7b5"
@@ -64,6 +66,7 @@ view NameField(on.pick: Chord) {
     text={@typed}
     options={chords.matching(@typed)}
     no_options="Try a name such as Eb9, F#m7 or Bdim7."
+    on.click={Window.focus("chord-name")}
     on.input={@typed = value}
     on.pick={
       @typed = ""

@@ -20,7 +20,9 @@ pub view ProgressionField(on.add: Int) {
   }
 
   <form on.submit={add()}>
+    // A click asks for the keyboard itself, since a notice that had it would hand it elsewhere.
     <input
+      id="progression"
       aria-label="Progression"
       aria-invalid={@unknown_name is not none}
       placeholder="Type a progression: Dm7 G7 | Cmaj7"
@@ -29,6 +31,7 @@ pub view ProgressionField(on.add: Int) {
       autocapitalize="off"
       enterkeyhint="done"
       value={edit @typed}
+      on.click={Window.focus("progression")}
       on.input={@unknown_name = none}
     />
     if @unknown_name is some(name) {
