@@ -114,8 +114,8 @@ These hold for every chord, every starting position of the pedals and every sket
 - Undoing a removal never loses or reorders the cards that are there. The removed cards come back to
   their places, whichever removal is undone first, and newer cards stay at the end.
 - Each transposition raises a count that no other change touches, and an Undo from another count changes
-  nothing. So the removed cards come back only if the sketch hasn't been transposed since. Noting the
-  count at a removal, and taking the notice away, are only tested.
+  nothing. So the removed cards come back only if the sketch hasn't been transposed since. Saving the
+  count, noting it at a removal, and taking the notice away, are only tested.
 - Less is proved if the cards were reordered, or the storage was wiped, before that Undo. Then some card
   has each removed one's chord and pedals, but it may not be in its old place.
 - If a saved sketch can be read at all, every card keeps its place, its pedals and its pin. A damaged

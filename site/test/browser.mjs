@@ -107,10 +107,13 @@ test("a card that's picked up has a color and an outline that the others lack", 
     return { x: x + width / 2, y: y + height / 2, button: "left", clickCount: 1 }
   })
 
+  // The tests share one browser, so an earlier one may have added to the sample.
+  const before = await looks()
   for (const type of ["mousePressed", "mouseReleased"]) await tab.send("Input.dispatchMouseEvent", { type, ...handle })
   await tab.waitUntil(() => document.querySelector(".lifted") !== null)
   const [held, ...others] = await looks()
-  assert.equal(others.length, 3)
+  assert.deepEqual(others, before.slice(1))
+  assert.ok(others.length >= 3)
   assert.ok(held.outline >= 2, JSON.stringify(held))
   assert.ok(others.every(other => other.outline === 0 && other.backgroundColor !== held.backgroundColor))
   await tab.close()
