@@ -200,9 +200,9 @@ These hold for every chord, every starting position of the pedals and every sket
 - Pedals that are set by hand are named with one root for each pitch, so seven flats are B major scale.
 - Clear doesn't ask first. Like every Undo, its own lasts for ten seconds, and not through a reload.
 - In a typed name, a capital M means major, unless it begins a word such as "Minor".
-- Shift doesn't change what the playing keys do. A Latin letter, a digit, `,` or `.` goes by what it
-  types, and any other key by its place on an American keyboard. While a tooltip shows, `Esc` only
-  hides that.
+- A key that types a Latin letter, a digit, `,` or `.` goes by what it types, and any other key by its
+  place on an American keyboard. So Shift changes no playing key on an American keyboard, but see
+  "Limits". While a tooltip shows, `Esc` only hides that.
 - A move takes one pedal to another notch, so flat to sharp is one move. Ties go as above.
 - Marked strings are silent, unless you switch that off. Moving a pedal by hand lifts the marks.
 - The pedals reach all 47 strings, though on many real harps they miss the lowest two and the highest.
@@ -219,6 +219,12 @@ These hold for every chord, every starting position of the pedals and every sket
   would muffle a string that a pedal could bring in. A sketch that can't be read at all gives way to
   the earlier release's or the sample, and the page says so. At the next save, its text is set aside
   under the key "sketch.unread".
+
+## Limits
+
+- Remove and Clear slow down with the number of cards that have been removed since the last reload. They
+  take about 0.3 seconds after 1,000, and 9 seconds after 3,000.
+- With Shift held, the two glissando keys of Dvorak and the comma of AZERTY move a pedal, and play nothing.
 
 ## The code
 
