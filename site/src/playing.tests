@@ -1,5 +1,5 @@
-// What the page tests share: a speaker that only listens, and ways to play the harp.
-import test_tabs { BrowserTab, css, open_tab, wait }
+// What the page tests share: a speaker that only listens, and ways to open, play and read the page.
+import test_tabs { BrowserTab, css, open_blank_tab, open_tab, wait }
 import ./rules/strings { StringNumber }
 import ./sound/speaker { Speaker }
 
@@ -48,9 +48,33 @@ pub fn pinned(tab: BrowserTab) -> Text {
 pub fn total(tab: BrowserTab) -> Text { tab.texts(css(".total")).join("") }
 
 // The strings are drawn only twice a second, which makes a long wait quicker.
-pub fn open_harp() -> BrowserTab {
-  tab = open_tab("/")
-  tab.set_frame_rate(2)
+pub fn lower_frame_rate(tab: BrowserTab) { tab.set_frame_rate(2) }
+
+// Tabs share their sketch, unless they name different browsers.
+pub fn open_harp(browser: Str = "tab") -> BrowserTab {
+  tab = open_tab("/", browser: browser)
+  lower_frame_rate(tab)
+  tab
+}
+
+pub fn open_touch_screen(width: Int, height: Int) -> BrowserTab {
+  tab = open_blank_tab()
+  tab.add_touch_screen()
+  tab.resize(width, height)
+  tab.visit("/")
+  lower_frame_rate(tab)
+  tab
+}
+
+pub fn open_empty() -> BrowserTab {
+  tab = open_harp()
+  tab.click("Clear")
+  tab
+}
+
+pub fn open_with_line(line: Str) -> BrowserTab {
+  tab = open_empty()
+  type_line(tab, line)
   tab
 }
 

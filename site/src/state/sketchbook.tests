@@ -1,5 +1,7 @@
 import test_tabs { BrowserTab, TabStorageArea, css, wait }
-import ../playing { Silent, kept, marked, open_harp, pedals_shown, pinned, tuning_name, verdict }
+import ../playing {
+  Silent, kept, lower_frame_rate, marked, open_harp, pedals_shown, pinned, tuning_name, verdict,
+}
 import ../sound/speaker { Speaker }
 
 with test_tabs, Speaker = Silent {}
@@ -27,7 +29,7 @@ fn open_with(text: Str, area: TabStorageArea = :unsent) -> BrowserTab {
   tab = open_harp()
   tab.store(area, "sketch", text)
   tab.reload()
-  tab.set_frame_rate(2)
+  lower_frame_rate(tab)
   tab
 }
 

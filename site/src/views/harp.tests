@@ -1,5 +1,5 @@
 import test_tabs { css, open_tab, wait }
-import ../playing { Silent, harp, heard, point, ringing, sweep, sweep_middle_octave }
+import ../playing { Silent, harp, heard, open_harp, point, ringing, sweep, sweep_middle_octave }
 import ../sound/speaker { Speaker }
 
 with test_tabs, Speaker = Silent {}
@@ -93,8 +93,7 @@ test "in any direction, a quick wipe damps the same strings as a slow one" {
     (780.0, 420.0, -400.0, -400.0),
   )
 
-  tab = open_tab("/")
-  tab.set_frame_rate(2)
+  tab = open_harp()
   left_ringing = [1, 20].map(moves => {
     tab.click("Finger")
     sweep(tab, 100.0, 720.0)

@@ -1,5 +1,5 @@
 // A card that's been picked up, and what a click then does.
-import test_tabs { BrowserTab, css, open_tab, role, wait }
+import test_tabs { BrowserTab, css, role, wait }
 import ../playing { Silent, kept, open_harp, pedals_shown }
 import ../sound/speaker { Speaker }
 
@@ -46,8 +46,7 @@ fn keyboard_and_screen(tab: BrowserTab) -> (Text, Text) {
 test "a click outside the cards puts a held one back, and does just what it does without one" {
   set_time_limit(4m)
   pointer = each(Pointer.all)
-  (tab, plain) = (open_harp(), open_tab("/", browser: "another"))
-  plain.set_frame_rate(2)
+  (tab, plain) = (open_harp(), open_harp(browser: "another"))
   handle = css(".cards li:first-child > :first-child")
   targets = [
     "Progression", "Chord name", "G pedal", "Transpose up", "Chart", "Keep in sketch", "Palm",

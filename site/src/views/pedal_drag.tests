@@ -1,20 +1,11 @@
 // Where the pedals are on the screen, as one of them is dragged.
 import random
-import test_tabs { BoundingBox, BrowserTab, css, open_blank_tab, role, wait }
-import ../playing { Silent, ask, pedals_shown, tuning_name }
+import test_tabs { BoundingBox, BrowserTab, css, role, wait }
+import ../playing { Silent, ask, open_touch_screen, pedals_shown, tuning_name }
 import ../rules/chords { Chord, Kind }
 import ../sound/speaker { Speaker }
 
 with test_tabs, Speaker = Silent {}
-
-fn open_touch_screen(width: Int, height: Int) -> BrowserTab {
-  tab = open_blank_tab()
-  tab.add_touch_screen()
-  tab.resize(width, height)
-  tab.visit("/")
-  tab.set_frame_rate(2)
-  tab
-}
 
 fn slots(tab: BrowserTab) -> List<BoundingBox> { tab.bounding_boxes(css(".slot")) }
 

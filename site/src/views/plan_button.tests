@@ -1,7 +1,7 @@
 // Planning, as the page offers it.
 import test_tabs { BrowserTab, css, wait }
 import ../playing {
-  Silent, ask, chart, kept, open_harp, pedals_shown, pinned, sample_chart, total, undo,
+  Silent, ask, chart, kept, open_empty, open_harp, pedals_shown, pinned, sample_chart, total, undo,
 }
 import ../sound/speaker { Speaker }
 
@@ -30,8 +30,7 @@ test "Plan saves the sample a move, then has nothing to change, and can be undon
 
 test "Plan leaves a pinned card as it is, and spends a move to complete it once it's unpinned" {
   set_time_limit(2m)
-  tab = open_harp()
-  tab.click("Clear")
+  tab = open_empty()
   for name in ["C", "Cmaj7"] {
     ask(tab, name)
     tab.click("Keep in sketch")
@@ -91,7 +90,6 @@ test "a Plan that changes nothing lets the sketch play on" {
 }
 
 test "an empty sketch has no Plan" {
-  tab = open_harp()
-  tab.click("Clear")
+  tab = open_empty()
   expect not tab.is_visible("Plan")
 }

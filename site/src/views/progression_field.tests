@@ -1,16 +1,11 @@
 import test_tabs { BrowserTab, css, wait }
 import ../playing {
-  Silent, ask, chart, kept, open_harp, pedals_shown, sample_chart, total, tuning_name, type_line,
+  Silent, ask, chart, kept, open_empty, open_harp, pedals_shown, sample_chart, total, tuning_name,
+  type_line,
 }
 import ../sound/speaker { Speaker }
 
 with test_tabs, Speaker = Silent {}
-
-fn open_empty() -> BrowserTab {
-  tab = open_harp()
-  tab.click("Clear")
-  tab
-}
 
 fn complaints(tab: BrowserTab) -> List<Text> { tab.texts(css("form [role=alert]")) }
 

@@ -1,8 +1,8 @@
 import random
-import test_tabs { BrowserTab, css, in_row, wait }
+import test_tabs { css, wait }
 import ../playing {
-  Silent, ask, heard, kept, marked, open_harp, pedals_shown, pinned, total, tuning_name, type_line,
-  undo,
+  Silent, ask, heard, kept, marked, open_empty, open_harp, pedals_shown, pinned, total, tuning_name,
+  type_line, undo,
 }
 import ../sound/speaker { Speaker }
 
@@ -50,8 +50,7 @@ test "undoing a removal keeps what was added since" {
 }
 
 test "an empty sketch stays empty, and can't be played" {
-  tab = open_harp()
-  tab.click("Clear")
+  tab = open_empty()
   tab.reload()
   expect kept(tab) == "" and tab.is_disabled("Play")
 }

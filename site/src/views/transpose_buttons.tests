@@ -1,8 +1,9 @@
 // Transposing, as the page offers it.
 import random
-import test_tabs { BrowserTab, css, open_tab, wait }
+import test_tabs { BrowserTab, css, wait }
 import ../playing {
-  Silent, ask, chart, kept, open_harp, pedals_shown, pinned, sample_chart, total, type_line, undo,
+  Silent, ask, chart, kept, open_empty, open_harp, open_with_line, pedals_shown, pinned,
+  sample_chart, total, type_line, undo,
 }
 import ../rules/chords
 import ../rules/progression
@@ -17,13 +18,6 @@ const raised_chart: List<Text> = [
   "3. C♯dim7: left D♭ C♯ B♭",
   "4. D6/9: left D♮ C♭ B♮; right G♭ A♮",
 ]
-
-fn open_with_line(line: Str) -> BrowserTab {
-  tab = open_harp()
-  tab.click("Clear")
-  type_line(tab, line)
-  tab
-}
 
 fn notices(tab: BrowserTab) -> Text { tab.texts(css(".toast")).join(" | ") }
 
@@ -201,8 +195,7 @@ test "undoing an earlier plan leaves the transposed cards as they are" {
 
 test "back in its own key, a plan can still be undone, though the chords are spelled another way" {
   set_time_limit(2m)
-  tab = open_harp()
-  tab.click("Clear")
+  tab = open_empty()
   for name in ["F#maj7", "D#m7", "B#dim7", "C#6/9"] {
     ask(tab, name, then_wait: 0s)
     tab.press("escape")
@@ -265,7 +258,7 @@ test "however two tabs mix removals, Undo and transposing, the sketch stays in o
 }
 
 test "Undo brings nothing into a sketch that another tab transposed while this one was frozen" {
-  (tab, other) = (open_harp(), open_tab("/", browser: "another"))
+  (tab, other) = (open_harp(), open_harp(browser: "another"))
   for either in [tab, other] { either.click("Remove E♭m7") }
   other.click("Transpose up")
   tab.store(:unsent, "sketch", other.stored(:unsent, "sketch"), is_heard: false)

@@ -1,6 +1,6 @@
 // Where the sketch's buttons are, as it goes through the keys.
-import test_tabs { BoundingBox, BrowserTab, css, open_blank_tab }
-import ../playing { Silent, open_harp, total, type_line }
+import test_tabs { BoundingBox, BrowserTab, css }
+import ../playing { Silent, open_harp, open_touch_screen, total, type_line }
 import ../sound/speaker { Speaker }
 
 with test_tabs, Speaker = Silent {}
@@ -19,9 +19,7 @@ test "at 1280 by 720, both buttons and the sample's cards show without scrolling
 
 test "on a phone, all of the sketch's buttons fit, and the page doesn't scroll sideways" {
   set_time_limit(2m)
-  tab = open_blank_tab()
-  if each(true, false) { tab.add_touch_screen() }
-  tab.visit("/")
+  tab = if each(true, false) { open_touch_screen(390, 800) } else { open_harp() }
   for width in [390, 360, 320] {
     tab.resize(width, 800)
     field = tab.bounding_box("Progression")
