@@ -1,7 +1,18 @@
 // What the page tests share: a speaker that only listens, and ways to open, play and read the page.
-import test_tabs { BrowserTab, css, open_blank_tab, open_tab, wait }
+import test_tabs { BoundingBox, BrowserTab, css, open_blank_tab, open_tab, wait }
 import ./rules/strings { StringNumber }
 import ./sound/speaker { Speaker }
+
+// What a first visit shows.
+pub const all_natural = "D♮ C♮ B♮ E♮ F♮ G♮ A♮"
+pub const sample_names = "G♭maj7, E♭m7, Cdim7, D♭6/9"
+
+pub const sample_chart: List<Text> = [
+  "1. G♭maj7: set D♭ C♯ B♭ | E♯ F♮ G♭ A♯",
+  "2. E♭m7: right E♭ F♯",
+  "3. Cdim7: left D♯ C♮ B♯; right A♮",
+  "4. D♭6/9: left C♯ B♭; right F♮ G♯ A♭",
+]
 
 pub data Silent {}
 
@@ -84,10 +95,23 @@ pub fn ask(tab: BrowserTab, name: Str, then_wait: Duration = 4s) {
   wait(then_wait)
 }
 
-pub fn undo(tab: BrowserTab, notice: Str) {
-  notices = tab.texts(css("[data-kind]"))
-  place = notices.find_where(shown => shown.contains(notice)) else panic("no toast says that")
-  tab.press_in(css("[data-kind]:nth-of-type({place + 1}) button", text: "Undo"), "enter")
+// The words of each notice, and of its buttons.
+pub fn notices(tab: BrowserTab) -> List<Text> { tab.texts(css(".toast")) }
+
+pub fn has_notice(tab: BrowserTab, words: Str) -> Bool {
+  notices(tab).any(notice => notice.contains(words))
+}
+
+// The box that all of the notices are in.
+pub fn notices_box(tab: BrowserTab) -> BoundingBox { tab.bounding_box(css(".toasts")) }
+
+pub fn undo_count(tab: BrowserTab) -> Int { tab.count(css(".toast button", text: "Undo")) }
+
+// Presses Undo on the first notice that has these words.
+pub fn undo(tab: BrowserTab, words: Str) {
+  place =
+    notices(tab).find_where(notice => notice.contains(words)) else panic("no notice says that")
+  tab.press_in(css(".toast:nth-of-type({place + 1}) button", text: "Undo"), "enter")
 }
 
 // The chart's lines, as its button copies them. The dialog has to show the same.
@@ -99,13 +123,6 @@ pub fn chart(tab: BrowserTab) -> List<Text> {
   tab.press("escape")
   lines
 }
-
-pub const sample_chart: List<Text> = [
-  "1. G♭maj7: set D♭ C♯ B♭ | E♯ F♮ G♭ A♯",
-  "2. E♭m7: right E♭ F♯",
-  "3. Cdim7: left D♯ C♮ B♯; right A♮",
-  "4. D♭6/9: left C♯ B♭; right F♮ G♯ A♭",
-]
 
 pub fn type_line(tab: BrowserTab, line: Str) {
   tab.type("Progression", line)

@@ -1,12 +1,11 @@
 import test_tabs { BrowserTab, TabStorageArea, css, wait }
 import ../playing {
-  Silent, kept, lower_frame_rate, marked, open_harp, pedals_shown, pinned, tuning_name, verdict,
+  Silent, kept, lower_frame_rate, marked, open_harp, pedals_shown, pinned, sample_names,
+  tuning_name, verdict,
 }
 import ../sound/speaker { Speaker }
 
 with test_tabs, Speaker = Silent {}
-
-const sample_names = "G♭maj7, E♭m7, Cdim7, D♭6/9"
 
 // Saved text is written out by hand here, so these tests also pin its format.
 fn saved_text(cards: [Text], next_id: Int) -> Text {

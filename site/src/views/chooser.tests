@@ -1,7 +1,7 @@
 import test_tabs { css, role, wait }
 import ../playing {
-  Silent, ask, heard, marked, open_harp, pedals_shown, point, ringing, sweep_middle_octave,
-  tuning_name, verdict,
+  Silent, all_natural, ask, heard, marked, open_harp, pedals_shown, point, ringing,
+  sweep_middle_octave, tuning_name, verdict,
 }
 import ../sound/speaker { Speaker }
 
@@ -74,7 +74,7 @@ test "a name that isn't a chord gets a hint, and typing it moves no pedal" {
   expect tab.is_visible("Try a name such as Eb9, F#m7 or Bdim7.")
   tab.press("enter")
   wait(2s)
-  expect pedals_shown(tab) == "D♮ C♮ B♮ E♮ F♮ G♮ A♮" and heard() == []
+  expect pedals_shown(tab) == all_natural and heard() == []
 }
 
 test "a name whose flat is parted from its letter offers no chord" {
@@ -85,7 +85,7 @@ test "a name whose flat is parted from its letter offers no chord" {
   expect tab.count(role(:option)) == 0
   tab.press("enter")
   wait(2s)
-  expect pedals_shown(tab) == "D♮ C♮ B♮ E♮ F♮ G♮ A♮"
+  expect pedals_shown(tab) == all_natural
 }
 
 test "footwork that's interrupted is finished at once" {
@@ -110,7 +110,7 @@ test "a second chord starts from wherever the feet had got to" {
   tab.click("C major scale")
   wait(4s)
   expect verdict(tab) == "Every string belongs to C major scale. It takes 2 pedal moves."
-  expect pedals_shown(tab) == "D♮ C♮ B♮ E♮ F♮ G♮ A♮" and heard().size == 40
+  expect pedals_shown(tab) == all_natural and heard().size == 40
 }
 
 test "the page leaves the sweeping to someone who has already begun" {

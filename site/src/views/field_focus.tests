@@ -1,6 +1,6 @@
 // A field that's clicked has the keyboard, so that typing there can't work the pedals.
 import test_tabs { css, role, wait }
-import ../playing { Silent, open_harp, pedals_shown }
+import ../playing { Silent, all_natural, notices, open_harp, pedals_shown }
 import ../sound/speaker { Speaker }
 
 with test_tabs, Speaker = Silent {}
@@ -14,7 +14,7 @@ test "a click in a field takes the keyboard from a notice's Undo" {
   expect tab.is_focused("Undo")
   tab.click(field)
   for key in ["B", "b", "m"] { tab.press(key) }
-  expect tab.value(field) == "Bbm" and pedals_shown(tab) == "D♮ C♮ B♮ E♮ F♮ G♮ A♮"
+  expect tab.value(field) == "Bbm" and pedals_shown(tab) == all_natural
 }
 
 // There's a control here from each part of the page, and from each widget that moves the keyboard.
@@ -33,12 +33,11 @@ test "wherever the keyboard was, it stays in a field that's been clicked or tapp
     if is_tapped { tab.tap(field) } else { tab.click(field) }
     wait(500ms)
     tab.press("b")
-    expect (control, tab.is_focused(field), pedals_shown(tab))
-      == (control, true, "D♮ C♮ B♮ E♮ F♮ G♮ A♮")
+    expect (control, tab.is_focused(field), pedals_shown(tab)) == (control, true, all_natural)
     tab.press("backspace")
   }
 
   // Nor does it move when the notice goes.
   wait(15s)
-  expect tab.count(css(".toast")) == 0 and tab.is_focused(field)
+  expect notices(tab) == [] and tab.is_focused(field)
 }

@@ -1,6 +1,6 @@
 // A card that's been picked up, and what a click then does.
 import test_tabs { BrowserTab, css, role, wait }
-import ../playing { Silent, kept, open_harp, pedals_shown }
+import ../playing { Silent, all_natural, kept, open_harp, pedals_shown, sample_names }
 import ../sound/speaker { Speaker }
 
 with test_tabs, Speaker = Silent {}
@@ -29,12 +29,12 @@ test "after a click on a card's handle, a click in either field takes the keyboa
   pointer.press(tab, "Progression")
   press_keys(tab, "Cm7 Bb Eb")
   tab.press("enter")
-  expect kept(tab) == "G♭maj7, E♭m7, Cdim7, D♭6/9, Cm7, B♭ major, E♭ major"
-  expect held(tab) == "" and pedals_shown(tab) == "D♮ C♮ B♮ E♮ F♮ G♮ A♮"
+  expect kept(tab) == "{sample_names}, Cm7, B♭ major, E♭ major"
+  expect held(tab) == "" and pedals_shown(tab) == all_natural
 
   for target in ["Move G♭maj7", "Chord name"] { pointer.press(tab, target) }
   press_keys(tab, "Bbm7")
-  expect tab.value("Chord name") == "Bbm7" and pedals_shown(tab) == "D♮ C♮ B♮ E♮ F♮ G♮ A♮"
+  expect tab.value("Chord name") == "Bbm7" and pedals_shown(tab) == all_natural
 }
 
 fn keyboard_and_screen(tab: BrowserTab) -> (Text, Text) {
@@ -87,7 +87,7 @@ test "the empty room after the last card, or between two, is outside the cards" 
     tab.finger_up()
   }
 
-  expect held(tab) == "" and kept(tab) == "G♭maj7, E♭m7, Cdim7, D♭6/9"
+  expect held(tab) == "" and kept(tab) == sample_names
 }
 
 test "a right click in a field puts a held card back, and the field has the keyboard" {

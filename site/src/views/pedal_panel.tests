@@ -1,5 +1,5 @@
 import test_tabs { BrowserTab, css, wait }
-import ../playing { Silent, ask, open_harp, pedals_shown, verdict }
+import ../playing { Silent, all_natural, ask, open_harp, pedals_shown, verdict }
 import ../sound/speaker { Speaker }
 
 with test_tabs, Speaker = Silent {}
@@ -21,7 +21,7 @@ test "the feet take the steps one at a time, and can take them again" {
   expect tab.is_disabled("Replay footwork")
   for button in ["E♭dim7", "Replay footwork"] {
     tab.click(button)
-    expect pedals_shown(tab) == "D♮ C♮ B♮ E♮ F♮ G♮ A♮"
+    expect pedals_shown(tab) == all_natural
     wait(270ms)
     expect underfoot(tab) == ["D♯", "E♭"]
     wait(370ms)

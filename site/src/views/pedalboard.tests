@@ -1,5 +1,5 @@
 import test_tabs { css, open_tab }
-import ../playing { Silent, heard, pedals_shown, point, sweep_middle_octave }
+import ../playing { Silent, all_natural, heard, pedals_shown, point, sweep_middle_octave }
 import ../sound/speaker { Speaker }
 
 with test_tabs, Speaker = Silent {}
@@ -60,7 +60,7 @@ test "a pedal can be pressed at a notch and dragged, and the keys still work aft
 test "the browser's own shortcuts move no pedal" {
   tab = open_tab("/")
   tab.press("ctrl+c")
-  expect pedals_shown(tab) == "D♮ C♮ B♮ E♮ F♮ G♮ A♮"
+  expect pedals_shown(tab) == all_natural
 }
 
 test "the pedals' keys work while Shift holds a palm on the strings" {

@@ -1,13 +1,13 @@
 // Planning, as the page offers it.
 import test_tabs { BrowserTab, css, wait }
 import ../playing {
-  Silent, ask, chart, kept, open_empty, open_harp, pedals_shown, pinned, sample_chart, total, undo,
+  Silent, all_natural, ask, chart, kept, open_empty, open_harp, pedals_shown, pinned, sample_chart,
+  sample_names, total, undo,
 }
 import ../sound/speaker { Speaker }
 
 with test_tabs, Speaker = Silent {}
 
-const all_natural = "D♮ C♮ B♮ E♮ F♮ G♮ A♮"
 const no_change = "The sketch already has the best plan, so nothing changed."
 
 fn diagram_of(tab: BrowserTab, number: Int) -> Text {
@@ -53,7 +53,7 @@ test "a removal can be undone after a plan, and then so can the plan" {
   tab.click("Plan")
   expect tab.is_visible("Planned: 11 moves before, 10 now")
   undo(tab, "E♭m7 removed")
-  expect kept(tab) == "G♭maj7, E♭m7, Cdim7, D♭6/9" and diagram_of(tab, 1).contains("F♯")
+  expect kept(tab) == sample_names and diagram_of(tab, 1).contains("F♯")
   undo(tab, "Planned")
   expect chart(tab) == sample_chart
 }

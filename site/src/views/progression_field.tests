@@ -1,7 +1,7 @@
 import test_tabs { BrowserTab, css, wait }
 import ../playing {
-  Silent, ask, chart, kept, open_empty, open_harp, pedals_shown, sample_chart, total, tuning_name,
-  type_line,
+  Silent, all_natural, ask, chart, kept, open_empty, open_harp, pedals_shown, sample_chart, total,
+  tuning_name, type_line,
 }
 import ../sound/speaker { Speaker }
 
@@ -16,7 +16,7 @@ test "a typed line is added and planned, and the harp's pedals stay where they a
   for key in ["b", "m", "1"] { tab.press_in("Progression", key) }
   type_line(tab, "| Dm7 G7 | Cmaj7 |")
   wait(2s)
-  expect total(tab) == "5 moves" and pedals_shown(tab) == "D♮ C♮ B♮ E♮ F♮ G♮ A♮"
+  expect total(tab) == "5 moves" and pedals_shown(tab) == all_natural
   expect tab.value("Progression") == ""
   expect chart(tab) == [
     "1. Dm7: set D♮ C♮ B♯ | E♯ F♮ G♮ A♮; muffle G",

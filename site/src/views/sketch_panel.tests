@@ -1,8 +1,8 @@
 import random
 import test_tabs { css, wait }
 import ../playing {
-  Silent, ask, heard, kept, marked, open_empty, open_harp, pedals_shown, pinned, total, tuning_name,
-  type_line, undo,
+  Silent, all_natural, ask, heard, kept, marked, notices, notices_box, open_empty, open_harp,
+  pedals_shown, pinned, sample_names, total, tuning_name, type_line, undo,
 }
 import ../sound/speaker { Speaker }
 
@@ -14,7 +14,7 @@ fn pitch_classes(pitches: [Int]) -> List<Int> {
 
 test "the sample sketch plays each of its chords in turn" {
   tab = open_harp()
-  expect kept(tab) == "G♭maj7, E♭m7, Cdim7, D♭6/9"
+  expect kept(tab) == sample_names
   expect tab.texts(css(".kept .moves")) == ["start", "2 moves", "4 moves", "5 moves"]
   tab.click("Play")
   expect tab.is_visible("Stop")
@@ -46,7 +46,7 @@ test "undoing a removal keeps what was added since" {
   expect not kept(tab).contains("E♭m7")
   tab.press_in("Keep in sketch", "enter")
   tab.click("Undo")
-  expect kept(tab) == "G♭maj7, E♭m7, Cdim7, D♭6/9, C major scale"
+  expect kept(tab) == "{sample_names}, C major scale"
 }
 
 test "an empty sketch stays empty, and can't be played" {
@@ -80,7 +80,7 @@ test "two tabs add to the same sketch" {
   first.click("Keep in sketch")
   second.press("b")
   second.click("Keep in sketch")
-  expect kept(first) == "G♭maj7, E♭m7, Cdim7, D♭6/9, C major scale, G major scale"
+  expect kept(first) == "{sample_names}, C major scale, G major scale"
 }
 
 test "moving a pedal by hand takes over from a sketch, even between its changes" {
@@ -106,7 +106,7 @@ test "two removals can be undone oldest first" {
   tab.click("Remove Cdim7")
   undo(tab, "E♭m7 removed")
   undo(tab, "Cdim7 removed")
-  expect kept(tab) == "G♭maj7, E♭m7, Cdim7, D♭6/9"
+  expect kept(tab) == sample_names
 }
 
 test "however removals and undos are mixed, the cards that are there stay in their order" {
@@ -185,10 +185,10 @@ test "Undo notices stay on the screen, and cover none of the sketch" {
   tab.resize(width, height)
   for name in ["E♭m7", "Cdim7", "D♭6/9"] { tab.click("Remove {name}") }
 
-  notices = tab.bounding_box(css(".toasts"))
+  box = notices_box(tab)
   panel = tab.bounding_box(css(".panel:has(.cards)"))
-  expect tab.count(css(".toast")) == 3 and notices.x >= 0.0 and notices.y >= 0.0
-  expect notices.x + notices.width <= panel.x or notices.y + notices.height <= panel.y
+  expect notices(tab).size == 3 and box.x >= 0.0 and box.y >= 0.0
+  expect box.x + box.width <= panel.x or box.y + box.height <= panel.y
 }
 
 test "the sketch adds up its moves, and a card says what it lacks" {
@@ -206,7 +206,7 @@ test "the sketch adds up its moves, and a card says what it lacks" {
 test "a pin outlasts a reload, can be taken out, and doesn't move the pedals" {
   tab = open_harp()
   for name in ["E♭m7", "D♭6/9"] { tab.press_in("Pin {name}", "space") }
-  expect pedals_shown(tab) == "D♮ C♮ B♮ E♮ F♮ G♮ A♮"
+  expect pedals_shown(tab) == all_natural
   tab.reload()
   expect pinned(tab) == "E♭m7, D♭6/9"
   tab.click("Pin E♭m7")
@@ -222,7 +222,7 @@ test "a removed card comes back to its place with its pin, whatever was pinned m
   tab.click("Pin D♭6/9")
   undo(tab, "Cdim7 removed")
   undo(tab, "E♭m7 removed")
-  expect kept(tab) == "G♭maj7, E♭m7, Cdim7, D♭6/9" and pinned(tab) == "G♭maj7, Cdim7, D♭6/9"
+  expect kept(tab) == sample_names and pinned(tab) == "G♭maj7, Cdim7, D♭6/9"
 }
 
 test "at 1280 by 720, the sample's cards show without scrolling" {

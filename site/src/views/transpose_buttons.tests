@@ -1,9 +1,9 @@
 // Transposing, as the page offers it.
 import random
-import test_tabs { BrowserTab, css, wait }
+import test_tabs { css, wait }
 import ../playing {
-  Silent, ask, chart, kept, open_empty, open_harp, open_with_line, pedals_shown, pinned,
-  sample_chart, total, type_line, undo,
+  Silent, all_natural, ask, chart, has_notice, kept, notices, open_empty, open_harp, open_with_line,
+  pedals_shown, pinned, sample_chart, sample_names, total, type_line, undo, undo_count,
 }
 import ../rules/chords
 import ../rules/progression
@@ -19,14 +19,12 @@ const raised_chart: List<Text> = [
   "4. D6/9: left D♮ C♭ B♮; right G♭ A♮",
 ]
 
-fn notices(tab: BrowserTab) -> Text { tab.texts(css(".toast")).join(" | ") }
-
 test "the sample goes up a semitone and is saved, with no notice and no move of the harp's pedals" {
   tab = open_harp()
   tab.click("Transpose up")
   wait(2s)
-  expect total(tab) == "9 moves" and pedals_shown(tab) == "D♮ C♮ B♮ E♮ F♮ G♮ A♮"
-  expect notices(tab) == "" and chart(tab) == raised_chart
+  expect total(tab) == "9 moves" and pedals_shown(tab) == all_natural
+  expect notices(tab) == [] and chart(tab) == raised_chart
   tab.reload()
   expect chart(tab) == raised_chart
 }
@@ -38,7 +36,7 @@ test "transposing stops the playing, the other button goes back, and Plan has no
   expect tab.is_visible("Play")
   expect kept(tab) == "Fmaj7, Dm7, Bdim7, C6/9" and total(tab) == "10 moves"
   tab.click("Transpose up")
-  expect kept(tab) == "G♭maj7, E♭m7, Cdim7, D♭6/9" and total(tab) == "10 moves"
+  expect kept(tab) == sample_names and total(tab) == "10 moves"
   tab.click("Plan")
   expect tab.is_visible("The sketch already has the best plan, so nothing changed.")
 }
@@ -97,7 +95,7 @@ test "after all twelve keys, a progression has the names that it began with" {
 test "the sample goes up and comes back with its own names" {
   tab = open_harp()
   for button in ["Transpose up", "Transpose down"] { tab.click(button) }
-  expect kept(tab) == "G♭maj7, E♭m7, Cdim7, D♭6/9" and total(tab) == "10 moves"
+  expect kept(tab) == sample_names and total(tab) == "10 moves"
 }
 
 test "the roots get the fewest flats and sharps, or else the first is spelled from the list" {
@@ -164,15 +162,15 @@ test "the notice names the first card that can't be moved, and blames a pin only
 
   tab.click("Pin {name}")
   tab.click("Transpose down")
-  expect notices(tab).contains(words)
+  expect has_notice(tab, words)
 }
 
 test "transposing ends a removal's Undo, and a later removal can be undone" {
   tab = open_harp()
   tab.click("Remove E♭m7")
-  expect notices(tab).contains("E♭m7 removed") and tab.is_visible("Undo")
+  expect has_notice(tab, "E♭m7 removed") and tab.is_visible("Undo")
   tab.click("Transpose up")
-  expect notices(tab) == "" and not tab.is_visible("Undo")
+  expect notices(tab) == [] and not tab.is_visible("Undo")
   expect kept(tab) == "Gmaj7, C♯dim7, D6/9" and total(tab) == "9 moves"
   for button in ["Remove C♯dim7", "Undo"] { tab.click(button) }
   expect kept(tab) == "Gmaj7, C♯dim7, D6/9"
@@ -181,9 +179,9 @@ test "transposing ends a removal's Undo, and a later removal can be undone" {
 test "a transposition that's refused ends no Undo" {
   tab = open_harp()
   for button in ["Pin Cdim7", "Remove E♭m7", "Transpose up"] { tab.click(button) }
-  expect notices(tab).contains("Nothing was transposed")
+  expect has_notice(tab, "Nothing was transposed")
   undo(tab, "E♭m7 removed")
-  expect kept(tab) == "G♭maj7, E♭m7, Cdim7, D♭6/9"
+  expect kept(tab) == sample_names
 }
 
 test "undoing an earlier plan leaves the transposed cards as they are" {
@@ -206,7 +204,7 @@ test "back in its own key, a plan can still be undone, though the chords are spe
   before = tab.texts(css(".kept .moves"))
   for button in ["Plan", "Transpose up", "Transpose down"] { tab.click(button) }
   undo(tab, "Planned")
-  expect kept(tab) == "G♭maj7, E♭m7, Cdim7, D♭6/9"
+  expect kept(tab) == sample_names
   expect total(tab) == "11 moves" and tab.texts(css(".kept .moves")) == before
 }
 
@@ -219,7 +217,7 @@ test "two tabs transpose the same sketch, and each respects the other's pins and
   second.click("Pin Fm7")
   first.click("Transpose down")
   expect kept(first) == "A♭maj7, Fm7, Ddim7, E♭6/9" and chart(second) == chart(first)
-  expect notices(first).contains("card 2, Fm7, is pinned")
+  expect has_notice(first, "card 2, Fm7, is pinned")
 }
 
 // Every card is typed on the sketch's present root, so one from another key would stand out.
@@ -241,7 +239,7 @@ test "however two tabs mix removals, Undo and transposing, the sketch stays in o
       tab.press_in(if choice == 1 { "Clear" } else { css(".cards li:last-child .remove") }, "enter")
       pending[turn] += 1
     } else if choice <= 5 and pending[turn] > 0 {
-      tab.press_in(css(".toast:first-of-type button", text: "Undo"), "enter")
+      undo(tab, "Undo")
       pending[turn] -= 1
     } else {
       direction = Direction.all[dice.below(2)]
@@ -251,7 +249,7 @@ test "however two tabs mix removals, Undo and transposing, the sketch stays in o
     }
 
     for at, either in tabs {
-      expect either.count(css(".toast button", text: "Undo")) == pending[at]
+      expect undo_count(either) == pending[at]
       expect progression.read(kept(either)).all(chord => chord.root.pitch_class() == pitch)
     }
   }

@@ -1,7 +1,9 @@
 // Where the page has scrolled to once a line has been typed.
 import random
 import test_tabs { BoundingBox, BrowserTab, css, wait }
-import ../playing { Silent, kept, open_harp, pedals_shown, type_line }
+import ../playing {
+  Silent, all_natural, kept, notices, notices_box, open_harp, pedals_shown, type_line,
+}
 import ../sound/speaker { Speaker }
 
 with test_tabs, Speaker = Silent {}
@@ -25,17 +27,17 @@ test "typed cards come into view beside the whole harp, and the keyboard stays i
   for key in ["A", "m", "enter"] { tab.press(key) }
   wait(2s)
   expect kept(tab).ends_with("C major scale, Dm7, G7, Cmaj7, Am")
-  expect pedals_shown(tab) == "D♮ C♮ B♮ E♮ F♮ G♮ A♮"
+  expect pedals_shown(tab) == all_natural
 }
 
 fn page_top(tab: BrowserTab) -> F64 { tab.bounding_box(css("main")).y }
 
 // A card that's under a notice isn't in view.
 fn top_of_view(tab: BrowserTab) -> F64 {
-  if tab.count(css(".toast")) == 0 { return 0.0 }
-  notices = tab.bounding_box(css(".toasts"))
-  is_beside = notices.x + notices.width <= tab.bounding_box(css(".cards")).x
-  if is_beside { 0.0 } else { notices.y + notices.height }
+  if notices(tab).is_empty() { return 0.0 }
+  box = notices_box(tab)
+  is_beside = box.x + box.width <= tab.bounding_box(css(".cards")).x
+  if is_beside { 0.0 } else { box.y + box.height }
 }
 
 // Types a line of this many chords, whose cards differ in height.
@@ -72,5 +74,5 @@ test "in any window, a line's first card shows with all that fit, and no scroll 
   // Clear leaves a notice, and no window has room for 60 cards.
   tab.click("Clear")
   for count in [2, 60, 1] { expect_line_to_show(tab, count, F64(height)) }
-  expect tab.count(css(".toast")) == 1
+  expect notices(tab).size == 1
 }
