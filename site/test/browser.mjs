@@ -1,12 +1,14 @@
 #!/usr/bin/env node
 // Tries the built page against what a real browser does and a page test doesn't.
 import assert from "node:assert/strict"
-import { after, test } from "node:test"
+import { afterEach, beforeEach, test } from "node:test"
 import { setTimeout as sleep } from "node:timers/promises"
 import { startBrowser } from "./support/chromium.mjs"
 
-const browser = await startBrowser(process.env.SITE)
-after(() => browser.stop())
+// Each test has a browser of its own, so that it begins with a first visit.
+let browser
+beforeEach(async () => { browser = await startBrowser(process.env.SITE) })
+afterEach(() => browser.stop())
 
 test("a kept tuning outlasts a crash of the browser", async () => {
   const tab = await browser.openTab()
@@ -107,13 +109,12 @@ test("a card that's picked up has a color and an outline that the others lack", 
     return { x: x + width / 2, y: y + height / 2, button: "left", clickCount: 1 }
   })
 
-  // The tests share one browser, so an earlier one may have added to the sample.
   const before = await looks()
   for (const type of ["mousePressed", "mouseReleased"]) await tab.send("Input.dispatchMouseEvent", { type, ...handle })
   await tab.waitUntil(() => document.querySelector(".lifted") !== null)
   const [held, ...others] = await looks()
   assert.deepEqual(others, before.slice(1))
-  assert.ok(others.length >= 3)
+  assert.equal(others.length, 3)
   assert.ok(held.outline >= 2, JSON.stringify(held))
   assert.ok(others.every(other => other.outline === 0 && other.backgroundColor !== held.backgroundColor))
   await tab.close()
