@@ -1,5 +1,5 @@
 import test_tabs { css }
-import ../playing { Silent, ask, chart, open_harp, sample_chart }
+import ../playing { Silent, ask, chart, open_harp, open_with_line, sample_chart, total }
 import ../sound/speaker { Speaker }
 
 with test_tabs, Speaker = Silent {}
@@ -31,4 +31,26 @@ test "a screen reader calls the chart a chart" {
   tab.click("Chart")
   expect tab.name_of(css(".chart button", text: "Copy")) == "Copy chart"
   expect tab.name_of(css(".chart [role=group]")) == "Pedal chart"
+}
+
+// README.md gives this as its example.
+test "a typed progression gets its chart, and another a semitone down" {
+  set_time_limit(2m)
+  tab = open_with_line("Em7 A7 Dmaj7 Bm7")
+  expect total(tab) == "6 moves"
+  expect chart(tab) == [
+    "1. Em7: set D♮ C♭ B♮ | E♮ F♭ G♮ A♮; muffle A",
+    "2. A7: left D♭ C♯; muffle B",
+    "3. Dmaj7: left D♮; right F♯ G♭; muffle E B",
+    "4. Bm7: left C♭; muffle E",
+  ]
+
+  tab.click("Transpose down")
+  expect total(tab) == "9 moves"
+  expect chart(tab) == [
+    "1. E♭m7: set D♯ C♯ B♭ | E♭ F♯ G♭ A♯",
+    "2. A♭7: left C♮ B♯; right A♭",
+    "3. D♭maj7: left D♭; right E♯ F♮ G♯",
+    "4. B♭m7: left C♯ B♭",
+  ]
 }

@@ -130,3 +130,26 @@ test "a new chord is muffled, even if the last one was let ring" {
   ask(tab, "Cm7")
   expect tab.is_checked("Muffle them") and tab.count(css(".string.muffled")) == 7
 }
+
+test "replaying the footwork muffles a chord that was let ring" {
+  tab = open_harp()
+  ask(tab, "G")
+  expect verdict(tab) == "No setting fits, so muffle the E, F and A strings. It takes 1 pedal move."
+  expect pedals_shown(tab) == "D♮ C♭ B♮ E♮ F♮ G♮ A♮"
+  tab.click("Muffle them")
+  expect not tab.is_checked("Muffle them")
+  tab.click("Replay footwork")
+  expect tab.is_checked("Muffle them")
+}
+
+test "a typed root keeps its spelling, and selects the listed root of the same pitch" {
+  tab = open_harp()
+  ask(tab, "C#m7")
+  expect tuning_name(tab) == "C♯m7" and tab.texts(css(".spelling")) == ["C♯ E G♯ B"]
+  expect verdict(tab) == "Every string belongs to C♯m7. It takes 5 pedal moves."
+  expect pedals_shown(tab) == "D♭ C♭ B♮ E♮ F♭ G♯ A♭"
+  expect tab.texts(css("[role=tab][aria-selected=true]")) == ["D♭"]
+  expect tab.texts(css(".chord[aria-pressed=true]")) == []
+  ask(tab, "Dbm7")
+  expect tab.texts(css(".chord[aria-pressed=true]")) == ["D♭m7"]
+}

@@ -1,8 +1,8 @@
 // Planning, as the page offers it.
 import test_tabs { BrowserTab, css, wait }
 import ../playing {
-  Silent, all_natural, ask, chart, kept, open_empty, open_harp, pedals_shown, pinned, sample_chart,
-  sample_names, total, undo,
+  Silent, all_natural, ask, chart, has_notice, kept, open_empty, open_harp, pedals_shown, pinned,
+  sample_chart, sample_names, total, undo,
 }
 import ../sound/speaker { Speaker }
 
@@ -71,6 +71,16 @@ test "undoing a plan keeps every other edit, and the pedals of a card that's bee
   expect kept(tab) == "E♭m7, G♭maj7, D♭6/9, C major scale"
   expect diagram_of(tab, 2)
     == if is_pinned { "D♭ C♯ B♭ E♯ F♯ G♭ A♯" } else { "D♭ C♯ B♭ E♯ F G♭ A♯" }
+}
+
+test "undoing an older plan gives back its pedals, though a later plan has changed them" {
+  set_time_limit(2m)
+  tab = open_harp()
+  for button in ["Plan", "Remove E♭m7", "Remove Cdim7", "Plan"] { tab.click(button) }
+  expect has_notice(tab, "Planned: 5 moves before, 2 now")
+  undo(tab, "Planned: 11 moves before, 10 now")
+  expect chart(tab)
+    == ["1. G♭maj7: set D♭ C♯ B♭ | E♯ F♮ G♭ A♯", "2. D♭6/9: left D♯; right E♭ G♯ A♭"]
 }
 
 test "undoing a plan keeps what another tab has done since" {

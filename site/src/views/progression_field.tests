@@ -1,7 +1,7 @@
 import test_tabs { BrowserTab, css, wait }
 import ../playing {
-  Silent, all_natural, ask, chart, kept, open_empty, open_harp, pedals_shown, sample_chart, total,
-  tuning_name, type_line,
+  Silent, all_natural, ask, chart, kept, open_empty, open_harp, pedals_shown, sample_chart,
+  sample_names, total, tuning_name, type_line,
 }
 import ../sound/speaker { Speaker }
 
@@ -146,4 +146,15 @@ test "anywhere else in a name, spaces and parentheses don't matter" {
   tab = open_empty()
   type_line(tab, "G7(b9) Am7(b5) Gb(9) G7 b9, d, bm, Bb major scale, C(9)")
   expect kept(tab) == "G7♭9, Am7♭5, G♭9, G7♭9, D major, Bm, B♭ major scale, C9"
+}
+
+test "a sketch plays on if a line is refused, and stops if one is added" {
+  tab = open_harp()
+  tab.click("Play")
+  wait(500ms)
+  type_line(tab, "C, H7")
+  expect complaints(tab) == ["“H7” isn't a chord that this page knows, so nothing was added."]
+  expect tab.is_visible("Stop")
+  type_line(tab, "C")
+  expect kept(tab) == "{sample_names}, C major" and tab.is_visible("Play")
 }

@@ -2,7 +2,7 @@ import random
 import test_tabs { css, wait }
 import ../playing {
   Silent, all_natural, ask, heard, kept, marked, notices, notices_box, open_empty, open_harp,
-  pedals_shown, pinned, sample_names, total, tuning_name, type_line, undo,
+  pedals_shown, pinned, sample_names, total, tuning_name, type_line, undo, undo_count,
 }
 import ../sound/speaker { Speaker }
 
@@ -230,4 +230,29 @@ test "at 1280 by 720, the sample's cards show without scrolling" {
   tab.resize(1280, 720)
   cards = tab.bounding_box(css(".cards"))
   expect cards.y + cards.height <= 720.0
+}
+
+test "only the first nine cards have keys" {
+  set_time_limit(2m)
+  tab = open_harp()
+  type_line(tab, "C Dm Em F G7 Am")
+  expect tab.texts(css(".cards kbd")) == ["1", "2", "3", "4", "5", "6", "7", "8", "9"]
+  expect tab.texts(css(".cards li:not(:has(kbd)) .name")) == ["Am"]
+  tab.click(css("#sketch h2"))
+  for key in ["9", "0"] {
+    tab.press(key)
+    expect tuning_name(tab) == "G7"
+  }
+}
+
+test "a removal's Undo lasts for ten seconds, and not through a reload" {
+  tab = open_harp()
+  tab.click("Remove E♭m7")
+  wait(9s)
+  expect undo_count(tab) == 1
+  wait(2s)
+  expect undo_count(tab) == 0
+  tab.click("Remove Cdim7")
+  tab.reload()
+  expect undo_count(tab) == 0 and kept(tab) == "G♭maj7, D♭6/9"
 }

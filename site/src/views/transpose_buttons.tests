@@ -191,6 +191,22 @@ test "undoing an earlier plan leaves the transposed cards as they are" {
   expect chart(tab) == raised_chart
 }
 
+test "transposing takes away a removal's notice, and leaves a plan's" {
+  set_time_limit(2m)
+  tab = open_harp()
+  for button in ["Plan", "Remove Cdim7", "Transpose up"] { tab.click(button) }
+  expect notices(tab).size == 1 and has_notice(tab, "Planned")
+  raised = chart(tab)
+  expect raised == [
+    "1. Gmaj7: set D♮ C♭ B♮ | E♮ F♯ G♮ A♮; muffle E A",
+    "2. Em7: right F♭; muffle A",
+    "3. D6/9: right G♭",
+  ]
+
+  undo(tab, "Planned")
+  expect chart(tab) == raised
+}
+
 test "back in its own key, a plan can still be undone, though the chords are spelled another way" {
   set_time_limit(2m)
   tab = open_empty()
