@@ -4,11 +4,12 @@ import extra/sortable
 import widgets/toasts
 import ./player
 import ../rules/chords { Chord }
+import ../rules/sample { sample }
 import ../rules/sketch { Card, Sketch }
 import ../rules/transposing { Direction }
 
 // Earlier releases saved the sketch here, so this stands in until the first change.
-live earlier = storage.slot("sketch", sketch.sample())
+live earlier = storage.slot("sketch", sample())
 
 // Only this area outlasts a crash of the browser.
 live saved =
