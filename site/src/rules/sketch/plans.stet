@@ -4,18 +4,21 @@ part of sketch
 // A plan has to work around a card that's pinned, or whose pedals were set by hand.
 fn Card.is_fixed(self) -> Bool { @is_pinned or @tuning.chord is none }
 
+// The claims use neither `is_fixed` nor `demand_for`, so that they'd notice a slip in either.
 fn Card.demand(self) -> Demand {
-  claim if @is_fixed() { result == :fixed(@tuning.setting) }
-  claim if not @is_fixed() and @tuning.chord is some(asked) {
+  claim if @is_pinned or @tuning.chord is none { result == :fixed(@tuning.setting) }
+  claim if not @is_pinned and @tuning.chord is some(asked) {
     result == :chord(asked.pitch_classes())
   }
 
-  if not @is_pinned and @tuning.chord is some(chord) {
-    :chord(chord.pitch_classes())
+  if not @is_fixed() and @tuning.chord is some(chord) {
+    demand_for(chord)
   } else {
     :fixed(@tuning.setting)
   }
 }
+
+fn demand_for(chord: Chord) -> Demand { :chord(chord.pitch_classes()) }
 
 fn Card.with_pedals(self, setting: Setting) -> Card {
   Card { ..self, tuning: Tuning { ..@tuning, setting } }
@@ -59,8 +62,7 @@ pub fn Sketch.add_planned(edit self, added: [Chord]) {
   )
 
   start = @cards.size
-  demands = @settings().map(setting => Demand.fixed(setting))
-    + added.map(chord => Demand.chord(chord.pitch_classes()))
+  demands = @settings().map(setting => Demand.fixed(setting)) + added.map(demand_for)
   plan = planning.best_plan(demands)
   for place, chord in added {
     invariant @cards.size == start + place and @cards[..start] == old @cards

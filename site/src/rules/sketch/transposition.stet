@@ -41,7 +41,7 @@ pub fn Sketch.transpose(edit self, direction: Direction) {
   if @first_fixed() is not none { return }
   asked = @cards.map(card => card.tuning.chord else panic("a card without a chord is fixed"))
   moved = transposing.transposed(asked, direction)
-  plan = planning.best_plan(moved.map(chord => Demand.chord(chord.pitch_classes())))
+  plan = planning.best_plan(moved.map(demand_for))
   @cards = List.filled_by(@cards.size, place => Card {
     ..@cards[place],
     tuning: Tuning { setting: plan[place], chord: moved[place] },
