@@ -5,7 +5,7 @@ import widgets/toasts
 import ./player
 import ../rules/chords { Chord }
 import ../rules/sample { sample }
-import ../rules/sketch { Card, Sketch }
+import ../rules/sketch { Card, Removal, Sketch, UndoHistory }
 import ../rules/transposing { Direction }
 
 // Earlier releases saved the sketch here, so this stands in until the first change.
@@ -18,9 +18,7 @@ live saved =
 pub live current = @saved.value.mended()
 pub live is_unreadable = @saved.is_unreadable or (@saved.found is none and @earlier.is_unreadable)
 
-// This has the ids of removed cards too, so that each goes back to its place, whichever is undone
-// first.
-var full_order: List<Int> = []
+var history = UndoHistory()
 
 pub fn keep() {
   kept = player.target
@@ -37,20 +35,25 @@ pub fn reorder(move: sortable.Move<Int>) { change_sketch(it => it.reorder(move))
 
 pub fn set_pin(id: Int, is_pinned: Bool) { change_sketch(it => it.set_pin(id, is_pinned)) }
 
+// The Undo is on offer while its notice shows, and so ends after ten seconds or at a reload.
 pub action remove(cards: List<Card>, notice: Text) {
   overlap if running
 
-  @full_order = @current.full_order(@full_order)
-  transpositions = @current.transpositions
+  removal = @history.record(@current, cards)
   change_sketch(it => it.remove(cards))
-  if await toasts.show_with_button(notice, "Undo") {
-    order = @full_order
-    change_sketch(it => it.put_back(cards, order, transpositions))
-  }
+  if await toasts.show_with_button(notice, "Undo") { undo(removal) }
 }
 
-// A transposition in any tab ends the Undo of every earlier removal, and so takes its notice away.
-task end_removals {
+// This takes the history as it is now, so that it allows for the removals that came later.
+fn undo(removal: Removal) {
+  latest = @history
+  change_sketch(it => it.put_back(removal, latest))
+}
+
+// A transposition in any tab ends the Undo of every earlier removal. `put_back` enforces that by
+// the saved count, even in a tab that was frozen and hasn't heard. This only takes the notices
+// away, so that no Undo is shown that would do nothing.
+task dismiss_ended_undos {
   restart on @current.transpositions
 
   remove.stop()

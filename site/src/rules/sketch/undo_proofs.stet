@@ -1,8 +1,10 @@
 // Nothing here runs. It has one more claim about Undo, and the lemmas that Undo's proofs use.
 part of sketch
 
-// The page removes one card or all of them. Undoing that gives just the cards that there would have
-// been without it, even if a tuning was kept in between. This function is only here for its claim.
+// `put_back` promises the cards' old places only on a condition, `is_undisturbed`, and says nothing
+// of when that's met. This shows that the page's own steps meet it. If one card or all of them are
+// recorded, removed and put back, the cards are just those that there would have been, even if a
+// tuning was kept in between. This function is only here for its claim.
 pub fn undo_restores(before: Sketch, first: Size, end: Size, kept_since: Tuning?) -> List<Card> {
   require first <= end <= before.cards.size
   spec added = match kept_since {
@@ -12,9 +14,9 @@ pub fn undo_restores(before: Sketch, first: Size, end: Size, kept_since: Tuning?
 
   claim result == before.cards + added
 
-  order = before.full_order([])
   removed = before.cards[first..end]
-  var edited = before
+  var history = UndoHistory(), edited = before
+  removal = history.record(before, removed)
   edited.remove(removed)
 
   // Since the ids are distinct, the removal takes those cards and no others.
@@ -29,6 +31,7 @@ pub fn undo_restores(before: Sketch, first: Size, end: Size, kept_since: Tuning?
   if kept_since is some(kept) { edited.add(kept) }
 
   // The cards that are left follow the full order, so `put_back` fills their gap.
+  spec order = history.order
   spec left = edited.ids()
   spec all = before.cards + added
   spec whole = all.map(card => card.id)
@@ -41,7 +44,7 @@ pub fn undo_restores(before: Sketch, first: Size, end: Size, kept_since: Tuning?
   proof leaves_a_gap(order[..first], order[first..end], order[end..] + new_ids, left, whole)
   prove agree_on_ids(edited.cards + removed)
 
-  edited.put_back(removed, order, before.transpositions)
+  edited.put_back(removal, history)
   prove edited.ids() == whole
   prove every card in all { edited.cards.has(card) }
   edited.cards
