@@ -48,4 +48,8 @@ pub fn Sketch.transpose(edit self, direction: Direction) {
   })
 
   @transpositions += 1
+
+  // Plan would be given the same demands, and the cards already have a best plan for those.
+  prove @cards.map(card => card.demand()) == moved.map(demand_for)
+  prove @settings() == plan
 }
