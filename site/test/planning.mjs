@@ -30,7 +30,7 @@ const suffixes = "m dim aug sus2 sus4 6 m6 7 maj7 m7 m7b5 dim7 mMaj7 7sus4 7#5 a
 const repeated = (names, count) => Array.from({ length: count }, (_, i) => names[i % names.length]).join(" ")
 
 const progressions = [
-  { name: "the ticket's", line: repeated("Cm7 F7 Bbmaj7 Ebmaj7 Am7b5 D7 Gm G7".split(" "), 200), total: "571 moves" },
+  { name: "a jazz standard, over and over", line: repeated("Cm7 F7 Bbmaj7 Ebmaj7 Am7b5 D7 Gm G7".split(" "), 200), total: "571 moves" },
   { name: "all different", line: repeated(suffixes.flatMap(suffix => roots.map(root => root + suffix)), 200) },
   { name: "mostly muffled", line: repeated(["D", "Dsus2", "Gsus4", "Adim"], 200) },
 ]

@@ -1,4 +1,4 @@
-import ./spelling { chord, setting }
+import ./helpers { chord, setting }
 
 expect text([]) == ""
 

@@ -1,4 +1,4 @@
-import ./spelling { chord, setting }
+import ./helpers { chord, setting }
 
 test "every kind has the notes that a theory book gives it" {
   expect Kind.all.map(kind => Chord { root: roots[0], kind }.spelling()) == [

@@ -1,4 +1,4 @@
-import ./spelling { setting }
+import ./helpers { setting }
 
 const c_major: List<PitchClass> = [0, 4, 7]
 const c_diminished_seventh: List<PitchClass> = [0, 3, 6, 9]

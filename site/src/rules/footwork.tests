@@ -1,4 +1,4 @@
-import ./spelling { setting }
+import ./helpers { setting }
 
 fn written(from: Setting, to: Setting) -> List<Text> {
   steps(from, to)

@@ -1,4 +1,4 @@
-import ./spelling { setting }
+import ./helpers { setting }
 
 expect setting("B♭ F♯").label() == "D C B♭ E F♯ G A"
 

@@ -1,7 +1,7 @@
 import random
 import ./chords { Chord, Kind }
+import ./helpers { chord, setting }
 import ./pedals { Notch, PitchClass }
-import ./spelling { chord, setting }
 
 fn demands_of(names: Str) -> List<Demand> {
   names.split(',').list().map(name => Demand.chord(chord(name).pitch_classes()))
@@ -26,15 +26,15 @@ test "B♯ and C♭ stay where they were if they're muffled" {
   expect best_plan([Demand.fixed(crossed)] + demands_of("D"))[1] == setting("B♯ C♭ F♯ G♭")
 }
 
-test "a long progression takes the moves that the ticket gives" {
+test "eight chords take 19 moves, and 25 rounds of them take 571" {
   set_time_limit(2m)
   names = "Cm7, F7, Bbmaj7, Ebmaj7, Am7b5, D7, Gm, G7"
   expect moves_for(names) == 19
   expect moves_for(List.filled(25, names).join(",")) == 571
 }
 
-// The model below goes by the ticket's words, and tries every plan. It shares no code with the
-// planner. A setting is each string's shift, from C to B.
+// The model below goes by README.md's rules for Plan, and tries every plan. It shares no code with
+// the planner. A setting is each string's shift, from C to B.
 type Shifts = List<Int>
 
 const open_strings: List<Int> = [0, 2, 4, 5, 7, 9, 11]

@@ -1,4 +1,4 @@
-import ./spelling { setting }
+import ./helpers { setting }
 
 test "the strings run from C1 to G7, on the white keys" {
   expect pitch(0, Setting {}) == 24

@@ -30,7 +30,7 @@ test "if every number needs a double, the first root and any double are spelled 
   expect names_after("C C#dim7 Ab Bb", :up) == "D♭ major, Ddim7, A major, C♭ major"
 }
 
-// The model below goes by the ticket's words, and works on names such as "D♭".
+// The model below goes by README.md's rule for spelling, and works on names such as "D♭".
 fn model_pitch(name: Str) -> Int {
   natural = "C D EF G A B".find(name[0]) else panic("that isn't a letter")
   natural + (if name.ends_with("♯") { 1 } else if name.ends_with("♭") { -1 } else { 0 })
@@ -67,7 +67,7 @@ fn expect_spelled_by_the_rule(roots: [Note]) {
   }
 }
 
-test "any one, two or three roots are spelled as the ticket says" {
+test "any one, two or three roots are spelled as the rule says" {
   notes = Letter.all.flat_map(letter => Notch.all.map(notch => Note { letter, notch }))
   first = each(notes)
   expect_spelled_by_the_rule([first])
@@ -77,6 +77,6 @@ test "any one, two or three roots are spelled as the ticket says" {
   }
 }
 
-test "more roots are spelled as the ticket says" (first: Note, others: List<Note>) {
+test "more roots are spelled as the rule says" (first: Note, others: List<Note>) {
   expect_spelled_by_the_rule([first] + others)
 }

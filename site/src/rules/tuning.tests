@@ -1,4 +1,4 @@
-import ./spelling { chord, setting }
+import ./helpers { chord, setting }
 
 test "the fuller setting is the nearest that adds the missing note" {
   from = setting("D♯ C♭ E♭ F♯ G♭")

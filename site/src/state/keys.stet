@@ -1,10 +1,10 @@
 // The keyboard's shortcuts.
 import widgets/shortcuts { Command, Keys }
-import ./player { Direction }
+import ./player { SweepDirection }
 import ./sketchbook
 import ../rules/pedals { Notch, Note, pedal_order }
 
-type Action = pedal(Note) | sweep(Direction) | damp_all | recall(Int)
+type Action = pedal(Note) | sweep(SweepDirection) | damp_all | recall(Int)
 
 pub const numbered_cards = 9
 

@@ -9,8 +9,8 @@ import ../rules/sketch { Card }
 import ../rules/strings
 import ../rules/tuning { Tuning }
 
-pub type Direction = up | down
-pub type Request = glissando(Direction) | change(Change) | sketch(List<Card>)
+pub type SweepDirection = up | down
+pub type Request = glissando(SweepDirection) | change(Change) | sketch(List<Card>)
 
 // A glissando leaves out the lowest octave, which would only rumble.
 const lowest_swept = 7
@@ -74,7 +74,7 @@ fn finish_footwork() { instrument.set_pedals(instrument.feet.finished()) }
 fn play_through(cards: [Card]) {
   for place, card in cards {
     @playing = card.id
-    direction = if place % 2 == 0 { Direction.up } else { Direction.down }
+    direction = if place % 2 == 0 { SweepDirection.up } else { SweepDirection.down }
     await demonstrate(Change { from: instrument.setting, to: card.tuning }, direction)
 
     // Someone who's doing the sweeping gets the time that the page's own sweep would have taken.
@@ -84,7 +84,7 @@ fn play_through(cards: [Card]) {
   @playing = none
 }
 
-fn demonstrate(wanted: Change, direction: Direction) {
+fn demonstrate(wanted: Change, direction: SweepDirection) {
   await work_pedals(wanted)
   if not hands.is_sweeping { await sweep(direction) }
 }
@@ -103,7 +103,7 @@ fn work_pedals(wanted: Change) {
 }
 
 // The hand leans on its first strings, and then gathers speed and weight.
-fn sweep(direction: Direction) {
+fn sweep(direction: SweepDirection) {
   count = strings.string_count - lowest_swept
   for i in 0..count {
     string = lowest_swept + (if direction == :up { i } else { count - 1 - i })

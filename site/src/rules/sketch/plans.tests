@@ -1,5 +1,5 @@
+import ../helpers { chord, setting }
 import ../sample { sample }
-import ../spelling { chord, setting }
 
 test "undoing a plan after the storage was wiped gives no card another chord's pedals" {
   var wiped = Sketch {}

@@ -1,5 +1,5 @@
+import ../helpers { chord }
 import ../sample { sample }
-import ../spelling { chord }
 
 test "a sketch that the page saved needs no mending" {
   var saved = sample()

@@ -1,5 +1,5 @@
+import ../helpers { setting }
 import ../sample { sample }
-import ../spelling { setting }
 
 test "an Undo after the storage was wiped loses no card, and repeats no id" {
   removed = Card { id: 4, tuning: Tuning { setting: setting("F♯") } }

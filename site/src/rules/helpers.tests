@@ -1,4 +1,4 @@
-// Lets tests write a setting as a harpist would.
+// What the rules' tests share: ways to write a setting and a chord as a harpist would.
 import ./chords { Chord }
 import ./pedals { Letter, Notch, Note, Setting }
 
