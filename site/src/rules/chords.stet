@@ -43,9 +43,20 @@ pub fn Kind.is_scale(self) -> Bool {
 pub data Chord is Json { root: Note, kind: Kind }
 
 // One root for each pitch class, in its commonest spelling.
-pub const roots: List<Note> = "C Db D Eb E F F# G Ab A Bb B".split(' ')
-  .list()
-  .map(name => { (read_root(name) else panic("a root is misspelled")).0 })
+pub const roots: List<Note> = [
+  Note { letter: :c, notch: :natural },
+  Note { letter: :d, notch: :flat },
+  Note { letter: :d, notch: :natural },
+  Note { letter: :e, notch: :flat },
+  Note { letter: :e, notch: :natural },
+  Note { letter: :f, notch: :natural },
+  Note { letter: :f, notch: :sharp },
+  Note { letter: :g, notch: :natural },
+  Note { letter: :a, notch: :flat },
+  Note { letter: :a, notch: :natural },
+  Note { letter: :b, notch: :flat },
+  Note { letter: :b, notch: :natural },
+]
 
 pub fn Chord.label(self) -> Text { "{@root.label()}{@kind.suffix}" }
 
@@ -58,6 +69,7 @@ pub fn Chord.tones(self) -> List<Tone> {
 
 pub fn Chord.pitch_classes(self) -> List<PitchClass> { @tones().map(tone => tone.pitch_class) }
 
+// The chord's notes, such as "C E♭ G".
 pub fn Chord.spelling(self) -> Text { @tones().map(tone => tone.label).join(" ") }
 
 fn tone_above(root: Note, degree: Str) -> Tone {
@@ -102,75 +114,4 @@ fn sounds_just(chord: Chord, setting: Setting) -> Bool {
   prove every tone: PitchClass { sounded.has(tone) == fitting.is_sounded(tone, setting) }
   wanted = chord.pitch_classes()
   wanted.all(tone => sounded.has(tone)) and sounded.all(tone => wanted.has(tone))
-}
-
-// Says whether this is the name's letter, with any flat or sharp that comes straight after that.
-spec fn begins_with_root(name: Str, root: Note) -> Bool {
-  name.first_bytes(1).lower_ascii() == root.letter.name
-    and (root.notch == :flat) == (name[1..].starts_with("b") or name[1..].starts_with("♭"))
-    and (root.notch == :sharp) == (name[1..].starts_with("#") or name[1..].starts_with("♯"))
-}
-
-// The chords whose names begin with what was typed. One that matches in full comes first.
-pub fn matching(typed: Str) -> List<Chord> {
-  claim every chord in result { begins_with_root(typed.trim(), chord.root) }
-
-  (root, suffix) = read_name(typed) else return []
-  Kind.all
-    .filter(kind => spellings(kind).any(spelling => spelling.starts_with(suffix)))
-    .sorted_by(kind => not spellings(kind).has(suffix))
-    .map(kind => Chord { root, kind })
-}
-
-// The chord that has just this name. A bare root is major.
-pub fn named(typed: Str) -> Chord? {
-  claim if result is some(chord) { begins_with_root(typed.trim(), chord.root) }
-
-  (root, suffix) = try read_name(typed)
-  if suffix == "" { return Chord { root, kind: :major } }
-  Chord { root, kind: try Kind.all.first_where(kind => spellings(kind).has(suffix)) }
-}
-
-// Gives a name's root, and its suffix in the form that `spellings` has.
-fn read_name(typed: Str) -> (Note, Text)? {
-  claim if result is some((read, _)) { begins_with_root(typed.trim(), read) }
-
-  (root, rest) = try read_root(typed.trim())
-
-  // Capitals don't matter, except that an M means major if it doesn't begin a word, as in CM7.
-  lower = rest.lower_ascii()
-  is_major = rest.starts_with("M") and lower.first_bytes(2) is not "ma" | "me" | "mi"
-  (root, if is_major { "maj{lower[1..]}" } else { lower })
-}
-
-fn spellings(kind: Kind) -> List<Text> {
-  var found: List<Text> = [in_plain_signs(kind.suffix).lower_ascii()]
-  for alias in kind.aliases.words() { found.push(alias) }
-  found
-}
-
-fn in_plain_signs(name: Str) -> Text {
-  var plain: Text = name
-  for (sign, typed) in [
-    ("♭", "b"), ("♯", "#"), ("°", "o"), ("♮", ""), (" ", ""), ("(", ""), (")", ""),
-  ] {
-    plain = plain.replace(sign, typed)
-  }
-
-  plain
-}
-
-// Splits a name such as "F#m7" into its root and the rest. In "G(b9)", the flat isn't the root's.
-fn read_root(name: Str) -> (Note, Text)? {
-  letter = try Letter.from_name(name.first_bytes(1).lower_ascii())
-  rest = name[1..]
-  (notch, suffix) = if (rest.strip_prefix("b") else rest.strip_prefix("♭")) is some(after) {
-    (Notch.flat, after)
-  } else if (rest.strip_prefix("#") else rest.strip_prefix("♯")) is some(after) {
-    (Notch.sharp, after)
-  } else {
-    (Notch.natural, rest)
-  }
-
-  (Note { letter, notch }, in_plain_signs(suffix))
 }

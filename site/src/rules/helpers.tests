@@ -1,4 +1,5 @@
 // What the rules' tests share: ways to write a setting and a chord as a harpist would.
+import ./chord_names
 import ./chords { Chord }
 import ./pedals { Letter, Notch, Note, Setting }
 
@@ -15,4 +16,4 @@ pub fn setting(notes: Str) -> Setting {
   found
 }
 
-pub fn chord(name: Str) -> Chord { chords.matching(name)[0] }
+pub fn chord(name: Str) -> Chord { chord_names.matching(name)[0] }

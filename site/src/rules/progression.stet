@@ -1,11 +1,12 @@
 // Reads a line of chords, such as "| Dm7 G7 | Cmaj7 |".
+import ./chord_names
 import ./chords { Chord }
 
 pub data UnknownName { name: Text }
 
 // Fails with the first name that isn't a chord's.
 pub fn read(line: Str) -> List<Chord> {
-  names_in(line).map(name => chords.named(name) else fail UnknownName { name })
+  names_in(line).map(name => chord_names.named(name) else fail UnknownName { name })
 }
 
 // A name may have spaces in it, as in "C major scale", so a space ends one only before a root.

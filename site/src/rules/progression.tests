@@ -24,7 +24,7 @@ test "the first name that isn't known in full is refused, as it was typed" {
 test "every name that the chord field knows means the same in a line" {
   kind = each(Kind.all)
   for suffix in [kind.suffix] + kind.aliases.words().list() {
-    expect read("Bb{suffix}") == chords.matching("Bb{suffix}")[..1]
+    expect read("Bb{suffix}") == chord_names.matching("Bb{suffix}")[..1]
     expect read("Bb{suffix}")[0].kind == kind
   }
 }

@@ -1,6 +1,7 @@
 // The ways to ask for a chord: by its root and kind, or by typing its name.
 import widgets/combobox
 import widgets/tabs
+import ../rules/chord_names
 import ../rules/chords { Chord, Kind }
 import ../rules/fitting
 import ../rules/pedals { Note }
@@ -64,7 +65,7 @@ view NameField(on.pick: Chord) {
     spellcheck="false"
     mode={:auto_highlight}
     text={@typed}
-    options={chords.matching(@typed)}
+    options={chord_names.matching(@typed)}
     no_options="Try a name such as Eb9, F#m7 or Bdim7."
     on.click={Window.focus("chord-name")}
     on.input={@typed = value}
