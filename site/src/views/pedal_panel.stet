@@ -1,6 +1,6 @@
 // The pedals, with what they're tuned to above them and what can be done with that below.
 import icons { Icon }
-import page
+import ./kept_height { kept_height }
 import ./options { Options }
 import ./pedalboard { Pedalboard }
 import ./verdict { Verdict }
@@ -8,25 +8,18 @@ import ../rules/pedaling { Change }
 import ../state/player
 import ../state/sketchbook
 
-data Heights { panel: F64 = 0.0, above: F64 = 0.0 }
-
 pub view PedalPanel() {
   // What's above and below the pedals changes with the tuning, and mustn't shift them under a
   // pointer. So it has the same room until that's lifted, and no less until the next chord.
-  var kept = Heights {}
   var pointers = Set<Int>()
+  live needs_room = not @pointers.is_empty() or player.change is none
+  live panel_height = kept_height("#pedals", @needs_room)
+  live above_height = kept_height("#above-pedals", @needs_room)
 
   fn press(pointer: Int) {
-    panel = page.rect("#pedals") else return
-    above = page.rect("#above-pedals") else return
-    @kept = Heights { panel: panel.height, above: above.height }
+    @panel_height.keep()
+    @above_height.keep()
     @pointers.add(pointer)
-  }
-
-  task give_room_back {
-    run while @pointers.is_empty() and player.change is not none
-
-    @kept = Heights {}
   }
 
   <section
@@ -34,9 +27,9 @@ pub view PedalPanel() {
     class.pressed={not @pointers.is_empty()}
     id="pedals"
     aria-label="Pedals"
-    style.--kept-height="{@kept.panel}px"
+    style.--kept-height="{@panel_height.pixels}px"
   >
-    <div id="above-pedals" style.--kept-height="{@kept.above}px"><Verdict/></div>
+    <div id="above-pedals" style.--kept-height="{@above_height.pixels}px"><Verdict/></div>
     <Pedalboard
       on.pointerdown={press(event.id)}
       on.pointerup={_ = @pointers.swap_remove(event.id)}

@@ -1,7 +1,6 @@
 // The sketch's panel: its header, the field for typing chords, and the cards.
-import browser
-import page
 import ./card_list { CardList }
+import ./kept_height { kept_height }
 import ./progression_field { ProgressionField }
 import ./sketch_header { SketchHeader }
 import ./typed_cards
@@ -13,20 +12,13 @@ pub view SketchPanel() {
 
   // Cards are shorter in some keys. If the foot of the page rose, the buttons would slide down the
   // window, so the panel keeps the room that it has there until a card is added or removed.
-  var least_height = 0.0
+  var size_when_transposed: Size? = none
+  live height = kept_height("#sketch", @size_when_transposed == @cards.size)
 
   fn transpose(direction: Direction) {
-    if page.rect("#sketch") is some(panel) {
-      @least_height = min(panel.height, F64(window.inner_height) - panel.y)
-    }
-
+    @size_when_transposed = @cards.size
+    @height.keep_what_shows()
     sketchbook.transpose(direction)
-  }
-
-  task give_room_back {
-    restart on @cards.size
-
-    @least_height = 0.0
   }
 
   <section
@@ -34,7 +26,7 @@ pub view SketchPanel() {
     id="sketch"
     tabindex="-1"
     aria-label="Your sketch"
-    style.min-height="{@least_height}px"
+    style.min-height="{@height.pixels}px"
   >
     <SketchHeader on.transpose={transpose(value)}/>
     <ProgressionField on.add={typed_cards.show_last_cards(value)}/>
