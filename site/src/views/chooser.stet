@@ -1,6 +1,7 @@
 // The ways to ask for a chord: by its root and kind, or by typing its name.
 import widgets/combobox
 import widgets/tabs
+import ./field_focus { take_keyboard }
 import ../rules/chord_names
 import ../rules/chords { Chord, Kind }
 import ../rules/fitting
@@ -56,7 +57,6 @@ view ChordButton(chord: Chord) {
 view NameField(on.pick: Chord) {
   var typed = ""
 
-  // A click asks for the keyboard itself, since a notice that had it would hand it elsewhere.
   <combobox.Combobox
     id="chord-name"
     class="name-field"
@@ -67,7 +67,7 @@ view NameField(on.pick: Chord) {
     text={@typed}
     options={chord_names.matching(@typed)}
     no_options="Try a name such as Eb9, F#m7 or Bdim7."
-    on.click={Window.focus("chord-name")}
+    on.click={take_keyboard("chord-name")}
     on.input={@typed = value}
     on.pick={
       @typed = ""

@@ -1,4 +1,5 @@
 // A field for adding a whole line of chords to the sketch.
+import ./field_focus { take_keyboard }
 import ../rules/progression
 import ../state/sketchbook
 
@@ -20,7 +21,6 @@ pub view ProgressionField(on.add: Int) {
   }
 
   <form on.submit={add()}>
-    // A click asks for the keyboard itself, since a notice that had it would hand it elsewhere.
     <input
       id="progression"
       aria-label="Progression"
@@ -31,7 +31,7 @@ pub view ProgressionField(on.add: Int) {
       autocapitalize="off"
       enterkeyhint="done"
       value={edit @typed}
-      on.click={Window.focus("progression")}
+      on.click={take_keyboard("progression")}
       on.input={@unknown_name = none}
     />
     if @unknown_name is some(name) {
