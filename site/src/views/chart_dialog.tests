@@ -1,5 +1,5 @@
 import test_tabs { css }
-import ../playing { Silent, ask, chart, open_harp, open_with_line, sample_chart, total }
+import ../playing { Silent, ask, chart, open_harp, sample_chart, total, type_line }
 import ../sound/speaker { Speaker }
 
 with test_tabs, Speaker = Silent {}
@@ -33,10 +33,13 @@ test "a screen reader calls the chart a chart" {
   expect tab.name_of(css(".chart [role=group]")) == "Pedal chart"
 }
 
-// README.md gives this as its example.
+// This is README.md's example, which asks for G first. That makes no difference to the charts.
 test "a typed progression gets its chart, and another a semitone down" {
   set_time_limit(2m)
-  tab = open_with_line("Em7 A7 Dmaj7 Bm7")
+  tab = open_harp()
+  if each(false, true) { ask(tab, "G") }
+  tab.click("Clear")
+  type_line(tab, "Em7 A7 Dmaj7 Bm7")
   expect total(tab) == "6 moves"
   expect chart(tab) == [
     "1. Em7: set D♮ C♭ B♮ | E♮ F♭ G♮ A♮; muffle A",
